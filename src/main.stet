@@ -1,0 +1,25 @@
+// A simulated scanning multimeter, which takes SCPI commands over TCP.
+
+import cli
+import net
+import tasks
+import server/listener
+import ./talk
+
+data Options is cli.Cli {
+  listen: net.Address,  // where scripts connect
+}
+
+// The exit code is 2 for a bad option, and 1 for any other failure.
+fn main() {
+  Options { listen: address } = cli.read<Options>("multimeter")
+  has_listened = listener.serve(
+    address.host,
+    address.port,
+    talk.options,
+    port => Console.line("listening on {address.line_with_port(port)}"),
+    connection => talk.handle_connection(edit connection),
+    (_, _) => {},  // A script would take a parting message for the answer to its query.
+  )
+  if not has_listened { tasks.quit(1) }
+}

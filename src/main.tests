@@ -1,0 +1,46 @@
+// These tests run the real main on a simulated network and clock.
+import tasks
+import server/scenarios { checkpoint, send_sigterm, write_bytes }
+
+fn with_server(scenario: fn()) {
+  scenarios.run(main, settings: ["--listen", "127.0.0.1:8090"], scenario)
+}
+
+// Sends text on the named connection, which stays open, and returns what arrives within a second.
+fn send(connection: Str, text: Str) -> Text {
+  write_bytes(connection, text, 1s).bytes().utf8_lossy()
+}
+
+test "the meter answers lines, however they're split or ended" with scenarios {
+  with_server(() => {
+    expect send("a", "*id") == ""
+    expect send("a", "n?\r\n\nSYST:VERS?\n")
+      == "Teaching Lab,SM-30 Scanning Multimeter,0,1.0\n1999.0\n"
+  })
+}
+
+test "a line that's too long is dropped whole, with an error" with scenarios {
+  with_server(() => {
+    expect send("a", "{"*IDN?;".repeat(700)}\nSYST:ERR?\n") == "-363,\"Input buffer overrun\"\n"
+  })
+}
+
+test "scripts that run at once each have their own error queue" with scenarios {
+  with_server(() => {
+    replies = simulate(only: [], () => {
+      tasks.map_index(3, i => send("student-{i}", "{"OOPS\n".repeat(i)}SYST:ERR:COUN?\n"))
+    })
+
+    expect replies == ["0\n", "1\n", "2\n"]
+  })
+}
+
+test "a shutdown doesn't wait for an idle script" with scenarios {
+  with_server(() => {
+    expect send("a", "SYST:VERS?\n") == "1999.0\n"
+    since = checkpoint()
+    send_sigterm()
+    expect since.exit_codes() == [0]
+    expect checkpoint().at - since.at < 1000
+  })
+}

@@ -1,0 +1,34 @@
+// Tries the built server over real sockets. PROGRAM is its path, and PORT is a free port.
+import exec
+import net
+import settings
+import unix
+
+fn main() {
+  program = Env.get("PROGRAM") else panic("PROGRAM isn't set")
+  port = settings.port("PORT") else panic("PORT isn't set")
+  command = exec.any_program(program, ["--listen", "127.0.0.1:{port}"])
+  :started(server) = exec.start(command, exec.Start { output: :pipe, error: :inherit })
+    else panic("the server didn't start")
+  if Exec.stream(server, :output)?.next() is none { panic("the server didn't start") }
+
+  var clients = List<net.Conn>()
+  for _ in 0..100 { clients.push(net.connect("127.0.0.1", port)) }
+  for client in clients { client.add("SYST:VERS?\n".bytes) }
+  for client in clients {
+    if read_line(client) != "1999.0" { panic("wrong version") }
+  }
+
+  // On Windows, :term is a kill.
+  stopped = exec.stop(server, :term, 10s)
+  if stopped is not :exited(0) and Process.system() is not :windows {
+    panic("the server didn't stop cleanly")
+  }
+}
+
+// Only one answer may be on its way.
+fn read_line(client: net.Conn) -> Text {
+  var line = List<u8>()
+  while not line.ends_with("\n") { line.append(client.next() else panic("the server hung up")) }
+  line.utf8_lossy().trim()
+}
