@@ -1,8 +1,13 @@
 // The entries of the error queue, with SCPI's numbers and words.
 
 pub table Fault         | code: Int | message: Str {
+  wrong_data_type       | -104      | "Data type error"
   parameter_not_allowed | -108      | "Parameter not allowed"
+  missing_parameter     | -109      | "Missing parameter"
   undefined_header      | -113      | "Undefined header"
+  invalid_suffix        | -131      | "Invalid suffix"
+  out_of_range          | -222      | "Data out of range"
+  illegal_value         | -224      | "Illegal parameter value"
   queue_overflow        | -350      | "Queue overflow"
   input_overrun         | -363      | "Input buffer overrun"
 }
