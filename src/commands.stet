@@ -1,8 +1,10 @@
 // Carries out a script's commands on a meter.
+import ./controls
 import ./faults { Fault }
-import ./headers
+import ./headers { Action }
 import ./meter { Meter }
 import ./syntax { Statement }
+import ./values
 
 // Runs a line, and passes on its answer piece by piece, since the whole may be very large. A query
 // that's refused gets no answer, and a command that isn't understood drops the rest of its line.
@@ -26,11 +28,32 @@ pub fn run_line<E>(edit meter: Meter, line: Str, output: fn(Str) fails E) fails 
 
 fn run(edit meter: Meter, statement: Statement) -> Text? {
   command = headers.find(statement.header) else fail Fault.undefined_header
-  if not statement.parameters.is_empty() { fail Fault.parameter_not_allowed }
+  parameters = statement.parameters
   match command {
+    :act(action) => {
+      values.expect_none(parameters)
+      return act(edit meter, action)
+    }
+    :set(control) => controls.set(edit meter, control, parameters)
+    :get(control) => {
+      values.expect_none(parameters)
+      return controls.get(meter, control)
+    }
+  }
+
+  none
+}
+
+fn act(edit meter: Meter, action: Action) -> Text? {
+  match action {
     :identify => return "Teaching Lab,SM-30 Scanning Multimeter,0,1.0"
+    :self_test => return "0"
     :version => return "1999.0"
     :clear_status => meter.status.clear()
+    :preset_status => meter.status.preset()
+    :status_byte => return "{meter.status.byte()}"
+    :events(group) => return "{meter.status.take_events(group)}"
+    :condition(group) => return "{meter.status.register(group).condition}"
     :next_error => return error_text(meter.status.next_error())
     :error_count => return "{meter.status.errors.size}"
   }
