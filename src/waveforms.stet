@@ -1,0 +1,55 @@
+// How a quantity on the bench changes with time. Times count from the meter's power-on.
+import math { tau }
+
+pub type Waveform =
+  | steady(F64)
+  | sine(middle: F64, amplitude: F64, period: Duration)
+  | square(low: F64, high: F64, period: Duration)  // It's high for the first half of each period.
+
+// The stretch of time over which a conversion averages.
+pub data Window { start: Duration, length: Duration } where length > 0s
+
+pub fn Window.end(self) -> Duration { @start + @length }
+
+// What a quantity did during a window.
+pub data Summary { mean: F64, low: F64, high: F64 }
+
+pub fn Summary.constant(value: F64) -> Summary { Summary { mean: value, low: value, high: value } }
+
+pub fn Waveform.over(self, window: Window) -> Summary {
+  match self {
+    :steady(value) => Summary.constant(value)
+    :sine(middle, amplitude, period) => {
+      (from, to) = cycles(window, period)
+      ends = [(tau * from).sin(), (tau * to).sin()]
+      Summary {
+        mean: middle + amplitude * mean_of_sine(window, period),
+        low: middle + amplitude * if passes(from, to, 0.75) { -1.0 } else { min(ends[0], ends[1]) },
+        high: middle + amplitude * if passes(from, to, 0.25) { 1.0 } else { max(ends[0], ends[1]) },
+      }
+    }
+    :square(low, high, period) => {
+      (from, to) = cycles(window, period)
+      if to <= 0.5 { return Summary.constant(high) }
+      if from >= 0.5 and to <= 1.0 { return Summary.constant(low) }
+      share_high = (cycles_high(to) - cycles_high(from)) / (to - from)
+      Summary { mean: low + (high - low) * share_high, low, high }
+    }
+  }
+}
+
+// The mean of a sine wave of amplitude 1, which is 0 over any whole number of periods.
+pub fn mean_of_sine(window: Window, period: Duration) -> F64 {
+  (from, to) = cycles(window, period)
+  ((tau * from).cos() - (tau * to).cos()) / (tau * (to - from))
+}
+
+// The window's ends, in periods since the start of the period that it begins in.
+fn cycles(window: Window, period: Duration) -> (F64, F64) {
+  from = (window.start - window.start.round_down(period)).float_seconds() / period.float_seconds()
+  (from, from + window.length.float_seconds() / period.float_seconds())
+}
+
+fn passes(from: F64, to: F64, phase: F64) -> Bool { from <= phase <= to or phase + 1.0 <= to }
+
+fn cycles_high(elapsed: F64) -> F64 { elapsed.floor() / 2.0 + min(elapsed - elapsed.floor(), 0.5) }

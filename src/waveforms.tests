@@ -1,0 +1,23 @@
+// Compares the formulas with the wave's value at every millisecond.
+test "a summary agrees with sampling the wave" (start_ms: u16, extra_ms: u8, is_square: Bool) {
+  length_ms = 10 * Int(extra_ms) + 1
+  samples = List.filled_by(length_ms, i => {
+    phase = (F64((Int(start_ms) + i) % 1000) + 0.5) / 1000.0
+    if not is_square { 3.0 + (tau * phase).sin() } else if phase < 0.5 { 4.0 } else { 2.0 }
+  })
+
+  wave: Waveform = if is_square { :square(2.0, 4.0, 1s) } else { :sine(3.0, 1.0, 1s) }
+  summary = wave.over(Window { start: 1ms * Int(start_ms), length: 1ms * length_ms })
+  expect summary.mean.is_near(samples.sum() / F64(length_ms), 1e-5)
+  expect summary.low.is_near(samples.min() else panic("no samples"), 0.004)
+  expect summary.high.is_near(samples.max() else panic("no samples"), 0.004)
+}
+
+test "a window that ends on a square wave's edge doesn't cross it" {
+  wave = Waveform.square(0.0, 8.0, 2s)
+  for ms in 1..1000 {
+    length = 1ms * ms
+    expect wave.over(Window { start: 1s - length, length }) == Summary.constant(8.0)
+    expect wave.over(Window { start: 2s - length, length }) == Summary.constant(0.0)
+  }
+}
