@@ -1,0 +1,66 @@
+// The scanner's relays, which break before they make.
+import ./bench { Channel }
+
+// From one relay's opening to the next one's closing.
+pub const break_time = 3ms
+
+const max_remembered = 100
+
+// One closing of a relay. `opened_at` is none if it hasn't been told to open.
+pub data Contact { channel: Channel, closed_at: Duration, opened_at: Duration? = none }
+
+pub fn Contact.is_closed(self, time: Duration) -> Bool {
+  @closed_at <= time and not (@opened_at is some(opened_at) and opened_at <= time)
+}
+
+spec fn opens_before(earlier: Contact, later: Contact) -> Bool {
+  earlier.opened_at is some(opened_at) and opened_at + 3ms <= later.closed_at
+}
+
+// The latest contacts, oldest first. The last may still be on its way to closing.
+pub type Relays { pub readonly contacts: List<Contact> = [] }
+  claim @contacts.size <= max_remembered
+  claim every contact in @contacts {
+    if contact.opened_at is some(opened_at) { contact.closed_at <= opened_at }
+  }
+
+  // A relay has been open for 3 ms before any later one closes.
+  claim every later in 0..@contacts.size {
+    every earlier in 0..later { opens_before(@contacts[earlier], @contacts[later]) }
+  }
+
+pub fn Relays.new() -> Relays { Relays {} }
+
+// Switches to a channel, and returns when its relay closes, or closed if it's connected already.
+pub fn Relays.connect(edit self, channel: Channel, now: Duration) -> Duration {
+  claim @contacts.last() == Contact { channel, closed_at: result }
+
+  if @contacts.last() is some(last) and last.channel == channel and last.opened_at is none {
+    return last.closed_at
+  }
+
+  @release(now)
+  all_open_at = max(now, @contacts.last()?.opened_at else now)
+  closed_at = all_open_at + break_time
+  if @contacts.size == max_remembered { @contacts.remove(0) }
+  @contacts.push(Contact { channel, closed_at })
+  closed_at
+}
+
+// Opens whichever relay is closed. One that's on its way can't be stopped, so it closes first.
+pub fn Relays.release(edit self, now: Duration) {
+  claim every contact in @contacts { contact.opened_at is not none }
+
+  edit last = @contacts.last() else return
+  if last.opened_at is none { last.opened_at = max(now, last.closed_at) }
+}
+
+pub fn Relays.closed_channels(self, time: Duration) -> List<Channel> {
+  @contacts.filter(contact => contact.is_closed(time)).map(contact => contact.channel)
+}
+
+// Two relays that were closed together would short their sources to each other.
+pub proof fn never_shorts_two_sources(relays: Relays, one: Size, other: Size, time: Duration) {
+  require one < other < relays.contacts.size
+  claim not (relays.contacts[one].is_closed(time) and relays.contacts[other].is_closed(time))
+}

@@ -1,0 +1,21 @@
+test "there's a gap between one relay and the next" {
+  var relays = Relays.new()
+  expect relays.connect(:cell, 0s) == 3ms
+  expect relays.connect(:cell, 5ms) == 3ms
+  expect relays.connect(:bridge, 10ms) == 13ms
+  expect [2ms, 3ms, 9ms, 10ms, 12ms, 13ms].map(time => relays.closed_channels(time))
+    == [[], [:cell], [:cell], [], [], [:bridge]]
+}
+
+test "a relay that's still on its way holds up the next" {
+  var relays = Relays.new()
+  _ = relays.connect(:cell, 0s)
+  relays.release(1ms)
+  expect relays.connect(:bridge, 1ms) == 6ms
+}
+
+test "only the latest contacts are remembered" {
+  var relays = Relays.new()
+  for i in 0..150 { _ = relays.connect(Channel.all[i % 2], 10ms * i) }
+  expect relays.contacts.size == 100 and relays.contacts[0].closed_at == 503ms
+}
