@@ -16,6 +16,10 @@ pub data Summary { mean: F64, low: F64, high: F64 }
 
 pub fn Summary.constant(value: F64) -> Summary { Summary { mean: value, low: value, high: value } }
 
+pub fn Summary.plus(self, offset: F64) -> Summary {
+  Summary { mean: @mean + offset, low: @low + offset, high: @high + offset }
+}
+
 pub fn Waveform.over(self, window: Window) -> Summary {
   match self {
     :steady(value) => Summary.constant(value)

@@ -1,0 +1,140 @@
+// The analog side of the meter, where settling, hum and noise get into a reading.
+import random
+import ./bench { Channel }
+import ./ranging { Level, Range }
+import ./setup { Function, Mains, Setup }
+import ./waveforms { Summary, Window }
+
+const amplifier_lag = 200e-6  // Its time constant, in seconds.
+const wiring_farads = 1e-9
+const lead_ohms = 0.8
+const test_volts = 1.0  // What the meter puts across a resistance, for the hum to compete with.
+const open_check_amps = 1e-8  // It drives a broken thermocouple off the scale.
+const noise_at_one_cycle = 3e-6  // A standard deviation, as a share of full scale.
+const counts_at_full_scale = 1e7
+
+pub type Value = number(F64) | overload
+
+// What a channel puts on the meter's input during a window, in volts or ohms.
+fn signal(channel: Channel, function: Function, window: Window) -> Summary {
+  source = channel.source
+  if function.ladder() is :ohms and source is :voltage(_, _) {
+    return bench.Source.open.ohms(window)  // A live source overpowers the test current.
+  }
+
+  match function {
+    :voltage => source.volts(window)
+    :temperature(:thermocouple) =>
+      source.volts(window).plus(open_check_amps * source.ohms(window).mean)
+    :resistance | :temperature(:thermistor) => source.ohms(window).plus(lead_ohms)
+    :four_wire | :temperature(:rtd) => source.ohms(window)
+  }
+}
+
+fn hum_amplitude(channel: Channel, function: Function, summary: Summary) -> F64 {
+  if function.ladder() is :ohms { summary.mean * channel.hum / test_volts } else { channel.hum }
+}
+
+// The signal's peak with its hum, which decides ranges and overloads. It leaves out the charge from
+// the previous channel, or a hurried scan would send the range up and down on every pass.
+pub fn level(channel: Channel, function: Function, window: Window) -> Level {
+  summary = signal(channel, function, window)
+  ranging.level_of(
+    max(summary.low.abs(), summary.high.abs()) + hum_amplitude(channel, function, summary)
+  )
+}
+
+fn time_constant(source_ohms: F64) -> F64 { amplifier_lag + source_ohms * wiring_farads }
+
+// The automatic delay lets a step die away to under a millionth. The meter can't know a voltage
+// source's resistance, so it assumes a low one.
+pub fn settling_delay(setup: Setup) -> Duration {
+  if setup.delay is some(delay) { return delay }
+  ohms = if setup.function.ladder() is :ohms {
+    ranging.amount_of(ranging.ceiling(setup.ranger.range))
+  } else {
+    10e3
+  }
+
+  wait = Duration.from_float_seconds(15.0 * time_constant(ohms)) else panic("a range is too high")
+  wait.round_up(1ms)
+}
+
+pub type Converter {
+  pub readonly mains: Mains,
+  noise: random.Rng,
+  charge: F64 = 0.0,  // What the last conversion left on the input.
+  is_charge_in_ohms: Bool = false,
+  charged_at: Duration = 0s,
+}
+
+pub fn Converter.new(mains: Mains, seed: Int) -> Converter {
+  Converter { mains, noise: random.new(seed) }
+}
+
+pub fn Converter.discharge(edit self) { @charge = 0.0 }
+
+// Takes one reading of a channel whose relay has been closed since `connected_at`.
+pub fn Converter.convert(
+  edit self,
+  channel: Channel,
+  setup: Setup,
+  connected_at: Duration,
+  window: Window,
+) -> Value {
+  // An out-of-range signal is always an overload, and a voltage or resistance in range never is.
+  spec is_out_of_range =
+    ranging.is_overload(setup.ranger.range, level(channel, setup.function, window))
+  claim if is_out_of_range { result is :overload }
+  claim if not is_out_of_range and setup.function is not :temperature(_) { result is :number(_) }
+
+  range = setup.ranger.range
+  measured = @digitize(@average_input(channel, setup, connected_at, window), range, setup.cycles)
+  if ranging.is_overload(range, level(channel, setup.function, window)) { return :overload }
+  :temperature(probe) = setup.function else return :number(measured)
+
+  // Leftover charge mustn't pull a probe that's beyond its span back to a plausible temperature.
+  if probe.celsius(signal(channel, setup.function, window).mean) is none { return :overload }
+  :number(probe.celsius(measured) else return :overload)
+}
+
+// The input starts from the old charge, as far as the range's clamps allow, and settles toward the
+// signal and its hum. Returns its mean over the window.
+fn Converter.average_input(
+  edit self,
+  channel: Channel,
+  setup: Setup,
+  connected_at: Duration,
+  window: Window,
+) -> F64 {
+  summary = signal(channel, setup.function, window)
+  hum = hum_amplitude(channel, setup.function, summary)
+    * waveforms.mean_of_sine(window, line_period(@mains))
+
+  is_in_ohms = setup.function.ladder() is :ohms
+  clamps = ranging.amount_of(ranging.ceiling(setup.ranger.range))
+  old_charge = if is_in_ohms == @is_charge_in_ohms { @charge.clamp(-clamps, clamps) } else { 0.0 }
+
+  lag = time_constant(channel.source.ohms(window).mean)
+  lags_waited = (window.start - max(connected_at, @charged_at)).float_seconds() / lag
+  lags_averaged = window.length.float_seconds() / lag
+  left_at_start = (-lags_waited).exp()
+  left_at_end = (-lags_waited - lags_averaged).exp()
+  left_on_average = (left_at_start - left_at_end) / lags_averaged
+
+  @charge = mix(summary.mean, old_charge, left_at_end).clamp(-clamps, clamps)
+  @is_charge_in_ohms = is_in_ohms
+  @charged_at = window.end()
+  mix(summary.mean + hum, old_charge, left_on_average)
+}
+
+fn mix(from: F64, to: F64, share: F64) -> F64 { from + (to - from) * share }
+
+// The line runs 0.02% slow, as a real one may, so whole cycles reject hum well but not perfectly.
+fn line_period(mains: Mains) -> Duration { 1_000_200us / mains }
+
+fn Converter.digitize(edit self, input: F64, range: Range, cycles: F64) -> F64 {
+  full_scale = ranging.amount_of(ranging.full_scale(range))
+  share = input / full_scale + @noise.normal() * noise_at_one_cycle / cycles.sqrt()
+  (share * counts_at_full_scale).round() / counts_at_full_scale * full_scale
+}

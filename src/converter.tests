@@ -1,0 +1,88 @@
+fn on_range(function: Function, range: Range, cycles: F64 = 1.0) -> Setup {
+  var setup = Setup(function)
+  setup.ranger.range = range
+  Setup { ..setup, cycles }
+}
+
+// Connects a channel at `at`, and reads it after `delay`.
+fn Converter.measure(
+  edit self,
+  channel: Channel,
+  setup: Setup,
+  at: Duration,
+  delay: Duration,
+) -> Value {
+  @convert(channel, setup, at, Window { start: at + delay, length: setup.aperture(@mains) })
+}
+
+fn settled(channel: Channel, setup: Setup) -> Value {
+  var converter = Converter(50, seed: 1)
+  converter.measure(channel, setup, 0s, 2s)
+}
+
+fn Value.amount(self) -> F64 {
+  if self is :number(amount) { amount } else { panic("an overload") }
+}
+
+// How far apart a hundred settled readings are.
+fn spread(channel: Channel, setup: Setup, mains: Mains) -> F64 {
+  var converter = Converter(mains, seed: 1)
+  readings = List.filled_by(100, i => converter.measure(channel, setup, 1001ms * i, 500ms).amount())
+  (readings.max() else panic("none")) - (readings.min() else panic("none"))
+}
+
+test "whole line cycles reject hum, and parts of one don't" {
+  mains: Mains = each(50, 60)
+  expect spread(:logic_supply, on_range(:voltage, 1, cycles: 0.02), mains).is_near(0.1, 0.002)
+  expect spread(:logic_supply, on_range(:voltage, 1, cycles: 1.5), mains).is_near(0.0212, 0.001)
+  expect spread(:logic_supply, on_range(:voltage, 1, cycles: 1.0), mains) < 0.0003
+}
+
+test "longer averaging and a lower range each lower the noise" {
+  usual = spread(:reference, on_range(:voltage, 2), 50)
+  expect (usual / spread(:reference, on_range(:voltage, 2, cycles: 16.0), 50)).is_near(4.0, 0.2)
+  expect (usual / spread(:reference, on_range(:voltage, 1), 50)).is_near(10.0, 0.5)
+}
+
+test "a hurried reading holds some of the previous channel" {
+  setup = on_range(:voltage, 1)
+  (delay, expected) = each((0ms, 4.4816), (20ms, 0.7829), (200ms, 0.177))
+  var converter = Converter(50, seed: 1)
+  _ = converter.measure(:reference, setup, 0s, 10ms)
+  expect converter.measure(:electrode, setup, 1s, delay).amount().is_near(expected, 0.001)
+}
+
+test "the automatic delay is enough for a resistance" {
+  (channel, range, ohms) =
+    each((Channel.ohms_1k1, 3, 1103.0), (:ohms_10m, 7, 10.04e6), (:ohms_47m, 8, 46.6e6))
+  setup = on_range(:four_wire, range)
+  var converter = Converter(50, seed: 1)
+  reading = converter.measure(channel, setup, 0s, settling_delay(setup))
+  expect reading.amount().is_near(ohms, ohms * 3e-5)
+}
+
+test "two wires measure the leads too" {
+  expect settled(:shunt, on_range(:resistance, 2)).amount().is_near(0.9, 0.002)
+  expect settled(:shunt, on_range(:four_wire, 2)).amount().is_near(0.1, 0.002)
+}
+
+test "probes give their temperatures" {
+  expect settled(:kettle, Setup(:temperature(:thermocouple))).amount().is_near(99.6, 0.05)
+  expect settled(:bath, on_range(:temperature(:rtd), 2)).amount().is_near(37.0, 0.01)
+  expect settled(:heat_sink, on_range(:temperature(:thermistor), 4)).amount().is_near(48.5, 0.02)
+}
+
+test "what's out of range is an overload" {
+  expect settled(:negative_supply, on_range(:voltage, 1)) is :overload
+  expect settled(:divider, on_range(:voltage, 0)) is :overload  // Only its hum is over 1.2 V.
+  expect settled(:unused, Setup(:resistance)) is :overload
+  expect settled(:cell, Setup(:resistance)) is :overload
+  expect settled(:broken, Setup(:temperature(:thermocouple))) is :overload
+}
+
+test "leftover charge doesn't hide a probe that's too hot" {
+  setup = on_range(:temperature(:thermistor), 4, cycles: 0.02)
+  var converter = Converter(50, seed: 1)
+  _ = converter.measure(:heat_sink, setup, 0s, 10ms)
+  expect converter.measure(:hot_plate, setup, 1s, 0s) is :overload
+}

@@ -1,0 +1,34 @@
+// What a script has asked the meter to measure on one channel, and how carefully.
+import ./probes { Probe }
+import ./ranging { Ladder, Ranger }
+
+pub type Function = voltage | resistance | four_wire | temperature(Probe)
+
+pub table Function.ladder(self) -> Ladder {
+  :voltage                    => :volts
+  :temperature(:thermocouple) => :thermocouple
+  :resistance or :four_wire or :temperature(:rtd) or :temperature(:thermistor) => :ohms
+}
+
+pub const fewest_cycles = 0.02
+pub const most_cycles = 200.0
+pub const usual_cycles = 1.0
+
+pub data Setup {
+  function: Function,
+  ranger: Ranger,
+  cycles: F64 = usual_cycles,  // How many power line cycles a reading averages over.
+  delay: Duration? = none,     // How long to wait for settling, or none to let the meter choose.
+}
+
+pub fn Setup.new(function: Function) -> Setup {
+  Setup { function, ranger: Ranger(function.ladder()) }
+}
+
+// The power line's nominal frequency, in hertz.
+pub type Mains = Int where it == 50 or it == 60, "has to be 50 or 60"
+
+// How long a reading averages for.
+pub fn Setup.aperture(self, mains: Mains) -> Duration {
+  Duration.from_float_seconds(@cycles / F64(mains)) else panic("the cycles are out of range")
+}
