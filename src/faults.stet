@@ -6,10 +6,13 @@ pub table Fault         | code: Int | message: Str {
   missing_parameter     | -109      | "Missing parameter"
   undefined_header      | -113      | "Undefined header"
   invalid_suffix        | -131      | "Invalid suffix"
+  init_ignored          | -213      | "Init ignored"
+  settings_conflict     | -221      | "Settings conflict"
   out_of_range          | -222      | "Data out of range"
   illegal_value         | -224      | "Illegal parameter value"
   queue_overflow        | -350      | "Queue overflow"
   input_overrun         | -363      | "Input buffer overrun"
+  buffer_overflow       | 301       | "Reading buffer full, scan stopped"
 }
 
 // Whether the command couldn't be understood, as opposed to being understood and refused.

@@ -4,7 +4,7 @@ import ./meter { Meter }
 
 pub type Script { pub meter: Meter }
 
-pub fn Script.new() -> Script { Script { meter: Meter.new() } }
+pub fn Script.new() -> Script { Script { meter: Meter(50, seed: 1) } }
 
 // Sends a line, and returns its answer without the newline.
 pub fn Script.ask(edit self, line: Str) -> Text {

@@ -1,6 +1,57 @@
-// One whole instrument.
-import ./status { Status }
+// One whole instrument. It has no clock, and does the work that's due when it's told the time.
+part sequence
 
-pub type Meter { pub status: Status }
+import ./bench { Channel }
+import ./config { Config }
+import ./converter { Converter }
+import ./faults { Fault }
+import ./relays { Relays }
+import ./scan { Measurement, Place, Reading, Scan }
+import ./setup { Mains }
+import ./status { Flag, Status }
+import ./waveforms { Window }
 
-pub fn Meter.new() -> Meter { Meter { status: Status.new() } }
+pub type Meter {
+  pub status: Status = Status(),
+  pub readonly now: Duration = 0s,  // The time since power-on.
+  pub readonly config: Config = Config {},
+  pub readonly scan: Scan = Scan(Config {}.plan()),  // The running scan, or else the latest.
+  pub readonly relays: Relays = Relays(),
+  converter: Converter,
+  run: Run? = none,
+}
+
+pub fn Meter.new(mains: Mains, seed: Int) -> Meter { Meter { converter: Converter(mains, seed) } }
+
+pub fn Meter.is_scanning(self) -> Bool { @run is not none }
+
+// Time never goes back, so an earlier one does nothing.
+pub fn Meter.advance(edit self, time: Duration) {
+  while @run?.due is some(due) and due <= time { @step() }
+  @now = max(@now, time)
+}
+
+// Runs ahead to the end of the scan. The caller has to let real time catch up with `now`.
+pub fn Meter.finish(edit self) {
+  while @is_scanning() { @step() }
+}
+
+pub fn Meter.configure(edit self, take config: Config) {
+  if @is_scanning() { fail Fault.settings_conflict }
+  @config = config
+}
+
+// Starts a scan, with an empty buffer.
+pub fn Meter.initiate(edit self) {
+  if @is_scanning() { fail Fault.init_ignored }
+  @scan = Scan(@config.plan())
+  @converter.discharge()
+  @status.clear_conditions()
+  @begin_run()
+}
+
+// Stops the scan, and keeps the readings that it had finished.
+pub fn Meter.abort(edit self) {
+  if @run.take() is some(run) { @status.lower(run.phase.flag()) }
+  @relays.release(@now)
+}

@@ -1,6 +1,7 @@
 // What a script has asked the meter to measure on one channel, and how carefully.
 import ./probes { Probe }
 import ./ranging { Ladder, Ranger }
+import ./status { Flag }
 
 pub type Function = voltage | resistance | four_wire | temperature(Probe)
 
@@ -8,6 +9,12 @@ pub table Function.ladder(self) -> Ladder {
   :voltage                    => :volts
   :temperature(:thermocouple) => :thermocouple
   :resistance or :four_wire or :temperature(:rtd) or :temperature(:thermistor) => :ohms
+}
+
+pub table Function.overload_flag(self) -> Flag {
+  :voltage                  => :voltage_overload
+  :resistance or :four_wire => :resistance_overload
+  :temperature(_)           => :temperature_overload
 }
 
 pub const fewest_cycles = 0.02

@@ -9,11 +9,19 @@ pub table Group | summary_bit: u16 | max_enable: Int {
   operation     | 128              | 32_767
 }
 
-pub table Flag    | group: Group | bit: u16 {
-  device_error    | :standard    | 8
-  execution_error | :standard    | 16
-  command_error   | :standard    | 32
-  power_on        | :standard    | 128
+pub table Flag         | group: Group  | bit: u16 {
+  device_error         | :standard     | 8
+  execution_error      | :standard     | 16
+  command_error        | :standard     | 32
+  power_on             | :standard     | 128
+  settling             | :operation    | 2
+  ranging              | :operation    | 4
+  measuring            | :operation    | 16
+  scan_complete        | :operation    | 256
+  voltage_overload     | :questionable | 1
+  temperature_overload | :questionable | 16
+  resistance_overload  | :questionable | 512
+  buffer_overflow      | :questionable | 4096
 }
 
 const error_waiting_bit: u16 = 4
@@ -41,6 +49,12 @@ pub fn Status.raise(edit self, flag: Flag) {
   edit register = @registers[Int(flag.group)]
   register.condition |= flag.bit
   register.events |= flag.bit
+}
+
+pub fn Status.lower(edit self, flag: Flag) { @registers[Int(flag.group)].condition &= ~flag.bit }
+
+pub fn Status.clear_conditions(edit self) {
+  for edit register in @registers { register.condition = 0 }
 }
 
 pub fn Status.take_events(edit self, group: Group) -> u16 {

@@ -3,6 +3,7 @@ import tasks
 import server/listener
 import ./commands
 import ./meter { Meter }
+import ./setup { Mains }
 
 const max_line_size = 4096
 
@@ -14,8 +15,8 @@ pub const options: listener.Options = listener.Options {
   limits: tasks.Limits { cpu: :per_slice(10s), memory: 8 << 20 },
 }
 
-pub fn handle_connection(edit connection: listener.Connection) {
-  var meter = Meter.new()
+pub fn handle_connection(edit connection: listener.Connection, mains: Mains) {
+  var meter = Meter(mains, seed: Random.below(1 << 60))
   loop {
     connection.mark_idle()
     line = connection.read_line(max_line_size) catch :too_long {
