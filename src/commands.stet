@@ -3,12 +3,15 @@ import ./controls
 import ./faults { Fault }
 import ./headers { Action }
 import ./meter { Meter }
+import ./readout
 import ./syntax { Statement }
 import ./values
 
-// Runs a line, and passes on its answer piece by piece, since the whole may be very large. A query
-// that's refused gets no answer, and a command that isn't understood drops the rest of its line.
-pub fn run_line<E>(edit meter: Meter, line: Str, output: fn(Str) fails E) fails E {
+// Runs a line, and passes on its answer piece by piece, since the whole may be very large. Each
+// command gives `output` a piece, which may be empty, and the meter's time when it was done. A
+// query that's refused gets no answer, and a command that isn't understood drops the rest of its
+// line.
+pub fn run_line<E>(edit meter: Meter, line: Str, output: fn(Duration, Str) fails E) fails E {
   var has_answered = false
   for statement in syntax.statements(line) {
     answer = run(edit meter, statement) catch fault {
@@ -17,13 +20,12 @@ pub fn run_line<E>(edit meter: Meter, line: Str, output: fn(Str) fails E) fails 
       none
     }
 
-    if answer is some(text) {
-      output(if has_answered { ";{text}" } else { text })
-      has_answered = true
-    }
+    separator = if has_answered and answer is not none { ";" } else { "" }
+    output(meter.now, "{separator}{answer else ""}")
+    if answer is not none { has_answered = true }
   }
 
-  if has_answered { output("\n") }
+  if has_answered { output(meter.now, "\n") }
 }
 
 fn run(edit meter: Meter, statement: Statement) -> Text? {
@@ -49,16 +51,36 @@ fn act(edit meter: Meter, action: Action) -> Text? {
     :identify => return "Teaching Lab,SM-30 Scanning Multimeter,0,1.0"
     :self_test => return "0"
     :version => return "1999.0"
-    :clear_status => meter.status.clear()
+    :clear_status => meter.clear_status()
     :preset_status => meter.status.preset()
     :status_byte => return "{meter.status.byte()}"
     :events(group) => return "{meter.status.take_events(group)}"
     :condition(group) => return "{meter.status.register(group).condition}"
     :next_error => return error_text(meter.status.next_error())
     :error_count => return "{meter.status.errors.size}"
+    :reset => meter.reset()
+    :initiate => meter.initiate()
+    :abort => meter.abort()
+    :fetch => return fetch(edit meter)
+    :initiate_and_fetch => {
+      meter.initiate()
+      return fetch(edit meter)
+    }
+    :wait => meter.finish()
+    :flag_completion => meter.flag_completion()
+    :ask_completion => {
+      meter.finish()
+      return "1"
+    }
   }
 
   none
+}
+
+fn fetch(edit meter: Meter) -> Text {
+  meter.finish()
+  if meter.scan.buffer.is_empty() { fail Fault.no_readings }
+  readout.text(meter.scan.buffer)
 }
 
 fn error_text(entry: Fault?) -> Text {

@@ -45,3 +45,34 @@ test "a preset clears SCPI's masks, and leaves IEEE 488.2's" {
   expect script.ask("*ESE 1;:STAT:OPER:ENAB 256;ENAB?;:STAT:QUES:ENAB 1;ENAB?") == "256;1"
   expect script.ask("STAT:PRES;OPER:ENAB?;:STAT:QUES:ENAB?;*ESE?") == "0;0;1"
 }
+
+test "a fetch waits for the scan, and gives each reading's value, time and channel" {
+  var script = Script()
+  fields = script.numbers("ROUT:SCAN (@102,101);:SAMP:COUN 2;:INIT;FETC?")
+  expect helpers.column(fields, 0).map(volts => volts.round_to(3)) == [10.0, 10.0, 1.562, 1.562]
+  expect helpers.column(fields, 1) == [0.012, 0.032, 0.069, 0.089]
+  expect helpers.column(fields, 2) == [102.0, 102.0, 101.0, 101.0]
+  expect script.numbers("FETC?") == fields
+  expect script.ask("ROUT:SCAN?;:SAMP:COUN?") == "(@102,101);2"
+}
+
+test "a reset stops the scan, and restores the settings and an empty buffer" {
+  var script = Script()
+  _ = script.ask("SAMP:COUN 50;:INIT")
+  script.sleep(100ms)
+  expect script.ask("INIT;SAMP:COUN 2;*RST;COUN?;:FETC?;:STAT:OPER:COND?") == "1;0"
+  expect script.errors() == [-213, -221, -230]
+}
+
+test "*OPC sets its bit when the scan ends, unless it's canceled" {
+  var script = Script()
+  (command, events) = each(("", "1"), ("*CLS", "0"), ("*RST", "0"))
+  expect script.ask("*CLS;INIT;*OPC;*ESR?;{command}") == "0"
+  script.sleep(1s)
+  expect script.ask("*ESR?;*OPC;*ESR?") == "{events};1"
+}
+
+test "a completed scan can show in the status byte" {
+  var script = Script()
+  expect script.ask("STAT:OPER:ENAB 256;:INIT;*STB?;*WAI;*STB?;:STAT:OPER?;*STB?") == "0;128;278;0"
+}

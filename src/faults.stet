@@ -10,6 +10,7 @@ pub table Fault         | code: Int | message: Str {
   settings_conflict     | -221      | "Settings conflict"
   out_of_range          | -222      | "Data out of range"
   illegal_value         | -224      | "Illegal parameter value"
+  no_readings           | -230      | "Data corrupt or stale"
   queue_overflow        | -350      | "Queue overflow"
   input_overrun         | -363      | "Input buffer overrun"
   buffer_overflow       | 301       | "Reading buffer full, scan stopped"

@@ -16,9 +16,17 @@ pub type Action =
   | condition(Group)
   | next_error
   | error_count
+  | reset
+  | initiate
+  | abort
+  | fetch
+  | initiate_and_fetch
+  | wait
+  | flag_completion
+  | ask_completion
 
 // The settings, each of which has a command and a query.
-pub type Control = enable(Group) | service_enable
+pub type Control = enable(Group) | service_enable | scan_list | sample_count
 
 const command_patterns: List<(Text, Command)> = [
   ("*IDN?", :act(:identify)),
@@ -26,6 +34,14 @@ const command_patterns: List<(Text, Command)> = [
   ("*CLS", :act(:clear_status)),
   ("*STB?", :act(:status_byte)),
   ("*ESR?", :act(:events(:standard))),
+  ("*RST", :act(:reset)),
+  ("*WAI", :act(:wait)),
+  ("*OPC", :act(:flag_completion)),
+  ("*OPC?", :act(:ask_completion)),
+  ("INITiate:[IMMediate]", :act(:initiate)),
+  ("ABORt", :act(:abort)),
+  ("FETCh?", :act(:fetch)),
+  ("READ?", :act(:initiate_and_fetch)),
   ("STATus:PRESet", :act(:preset_status)),
   ("STATus:OPERation:[EVENt]?", :act(:events(:operation))),
   ("STATus:OPERation:CONDition?", :act(:condition(:operation))),
@@ -41,6 +57,8 @@ const control_patterns: List<(Text, Control)> = [
   ("*SRE", :service_enable),
   ("STATus:OPERation:ENABle", :enable(:operation)),
   ("STATus:QUEStionable:ENABle", :enable(:questionable)),
+  ("ROUTe:SCAN", :scan_list),
+  ("SAMPle:COUNt", :sample_count),
 ]
 
 const by_spelling: Map<Text, Command> = index_spellings()

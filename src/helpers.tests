@@ -9,9 +9,19 @@ pub fn Script.new() -> Script { Script { meter: Meter(50, seed: 1) } }
 // Sends a line, and returns its answer without the newline.
 pub fn Script.ask(edit self, line: Str) -> Text {
   var answer = ""
-  commands.run_line(edit @meter, line, output => answer.add(output))
+  commands.run_line(edit @meter, line, (_, output) => answer.add(output))
   answer.trim_suffix("\n")
 }
+
+pub fn Script.sleep(edit self, time: Duration) { @meter.advance(@meter.now + time) }
+
+// Sends a query whose answer is a list of numbers.
+pub fn Script.numbers(edit self, line: Str) -> List<F64> {
+  @ask(line).split(',').map(field => field.to_float() else panic("an answer isn't a number"))
+}
+
+// One field of each reading, from an answer that has a value, a time and a channel for each.
+pub fn column(fields: [F64], index: Size) -> List<F64> { fields.chunks(3).map(row => row[index]) }
 
 // Empties the error queue, and returns its codes.
 pub fn Script.errors(edit self) -> List<Int> {

@@ -1,6 +1,6 @@
 // These tests run the real main on a simulated network and clock.
 import tasks
-import server/scenarios { checkpoint, send_sigterm, write_bytes }
+import server/scenarios { checkpoint, send_sigterm, wait, write_bytes }
 
 fn with_server(scenario: fn()) {
   scenarios.run(main, settings: ["--listen", "127.0.0.1:8090"], scenario)
@@ -35,9 +35,30 @@ test "scripts that run at once each have their own error queue" with scenarios {
   })
 }
 
-test "a shutdown doesn't wait for an idle script" with scenarios {
+test "a scan takes real time, and holds up only the script that waits for it" with scenarios {
+  with_server(() => {
+    expect send("a", "SYST:VERS?\nSAMP:COUN 250;:INIT;*OPC?\n") == "1999.0\n"
+    expect send("b", "SAMP:COUN?;:INIT;*OPC?\n") == "1;1\n"
+    wait(3s)
+    expect send("a", "") == ""
+    expect send("a", "") == "1\n"
+  })
+}
+
+test "a scan goes on while its script sleeps" with scenarios {
+  with_server(() => {
+    expect send("a", "SAMP:COUN 5000;:INIT;:STAT:OPER:COND?\n") == "2\n"
+    wait(90s)
+    expect send("a", "STAT:OPER:COND?\n") == "16\n"
+    wait(11s)
+    expect send("a", "STAT:OPER:COND?\n") == "256\n"
+  })
+}
+
+test "a shutdown doesn't wait for an idle script, or for a scan" with scenarios {
   with_server(() => {
     expect send("a", "SYST:VERS?\n") == "1999.0\n"
+    expect send("b", "SAMP:COUN 5000;:READ?\n") == ""
     since = checkpoint()
     send_sigterm()
     expect since.exit_codes() == [0]

@@ -19,6 +19,7 @@ pub type Meter {
   pub readonly relays: Relays = Relays(),
   converter: Converter,
   run: Run? = none,
+  flags_completion: Bool = false,
 }
 
 pub fn Meter.new(mains: Mains, seed: Int) -> Meter { Meter { converter: Converter(mains, seed) } }
@@ -36,7 +37,14 @@ pub fn Meter.finish(edit self) {
   while @is_scanning() { @step() }
 }
 
-pub fn Meter.configure(edit self, take config: Config) {
+// The only way for a script to change the settings, apart from a reset.
+pub fn Meter.configure(edit self, change: pure fn(edit Config) fails Fault) {
+  // A change that's refused partway, or during a scan, leaves the meter as it was.
+  claim if fails { identical(self, old self) }
+  claim if old @run is not none { fails }
+
+  var config = @config
+  change(edit config)
   if @is_scanning() { fail Fault.settings_conflict }
   @config = config
 }
@@ -54,4 +62,24 @@ pub fn Meter.initiate(edit self) {
 pub fn Meter.abort(edit self) {
   if @run.take() is some(run) { @status.lower(run.phase.flag()) }
   @relays.release(@now)
+  if replace(edit @flags_completion, false) { @status.raise(:operation_complete) }
+}
+
+// Sets the operation complete bit once no scan is running.
+pub fn Meter.flag_completion(edit self) {
+  if @is_scanning() { @flags_completion = true } else { @status.raise(:operation_complete) }
+}
+
+pub fn Meter.clear_status(edit self) {
+  @flags_completion = false
+  @status.clear()
+}
+
+// As IEEE 488.2 asks, this leaves the errors, the events and their masks alone.
+pub fn Meter.reset(edit self) {
+  @flags_completion = false
+  @abort()
+  @status.clear_conditions()
+  @config = Config {}
+  @scan = Scan(@config.plan())
 }

@@ -2,7 +2,7 @@ import ./setup { Setup }
 
 fn started(config: Config) -> Meter {
   var meter = Meter(50, seed: 1)
-  meter.configure(config)
+  meter.configure(current => current = config)
   meter.initiate()
   meter
 }
@@ -52,7 +52,7 @@ test "a full buffer stops the scan with an error" {
 
 test "a running scan can't be changed or restarted" {
   var meter = started(Config {})
-  expect meter.configure(Config { samples: 2 }) fails :settings_conflict
+  expect meter.configure(config => config.samples = 2) fails :settings_conflict
   expect meter.initiate() fails :init_ignored
 }
 

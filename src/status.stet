@@ -10,6 +10,7 @@ pub table Group | summary_bit: u16 | max_enable: Int {
 }
 
 pub table Flag         | group: Group  | bit: u16 {
+  operation_complete   | :standard     | 1
   device_error         | :standard     | 8
   execution_error      | :standard     | 16
   command_error        | :standard     | 32

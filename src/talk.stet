@@ -7,6 +7,12 @@ import ./setup { Mains }
 
 const max_line_size = 4096
 
+// A script that has closed its side may still be reading, as with `echo ... | nc`, or may be gone.
+const patience_after_close = 10m
+
+const shutdown_check_interval = 250ms
+const never_woken = tasks.Notify.new()
+
 pub const options: listener.Options = listener.Options {
   idle_timeout: 1h,  // A script may sleep through a long scan, and closing would lose its meter.
   read_timeout: 60s,
@@ -15,16 +21,42 @@ pub const options: listener.Options = listener.Options {
   limits: tasks.Limits { cpu: :per_slice(10s), memory: 8 << 20 },
 }
 
+// Ties the meter's time to the real clock.
+type Pacer { powered_on_at: MonotonicTime, peer_closed_at: Duration? = none }
+
+fn Pacer.now(self) -> Duration { Clock.monotonic() - @powered_on_at }
+
 pub fn handle_connection(edit connection: listener.Connection, mains: Mains) {
   var meter = Meter(mains, seed: Random.below(1 << 60))
+  var pacer = Pacer { powered_on_at: Clock.monotonic() }
   loop {
     connection.mark_idle()
     line = connection.read_line(max_line_size) catch :too_long {
       connection.skip_line()
+      meter.advance(pacer.now())
       meter.status.report(:input_overrun)
       continue
     }
 
-    commands.run_line(edit meter, line.utf8_lossy(), output => connection.send(output))
+    meter.advance(pacer.now())
+    commands.run_line(edit meter, line.utf8_lossy(), (done_at, output) => {
+      pacer.wait_until(edit connection, done_at)
+      if not output.is_empty() { connection.send(output) }
+      _ = tasks.yield_now()  // One long line of fetches mustn't hold up the rest of the class.
+    })
+  }
+}
+
+fn Pacer.wait_until(edit self, edit connection: listener.Connection, time: Duration) {
+  while @now() < time {
+    connection.flush()
+    if listener.is_draining() { fail listener.EndReason.draining }
+    if @peer_closed_at is some(closed_at) and time > closed_at + patience_after_close {
+      fail listener.EndReason.closed
+    }
+
+    outcome =
+      connection.wait_for(never_woken, min(time - @now(), shutdown_check_interval), () => false)
+    if outcome is :peer_closed { @peer_closed_at = @now() }
   }
 }

@@ -1,0 +1,34 @@
+// Channel lists, such as `(@101,105:103)`.
+import ./bench { Channel }
+import ./faults { Fault }
+import ./scan { ScanList }
+
+// The channels keep their order, and none may come twice. A span skips numbers that aren't wired.
+pub fn parse(text: Str) -> ScanList {
+  inside = text.strip_prefix("(@")?.strip_suffix(")") else fail Fault.wrong_data_type
+  var channels = List<Channel>()
+  for item in inside.split(',') {
+    (first, last) = item.cut(':')
+    for channel in span(parse_channel(first), parse_channel(last else first)) {
+      if channels.has(channel) { fail Fault.illegal_value }
+      channels.push(channel)
+    }
+  }
+
+  channels
+}
+
+fn parse_channel(text: Str) -> Channel {
+  number = text.trim().to_int() else fail Fault.wrong_data_type
+  Channel.from_number(number) else fail Fault.out_of_range
+}
+
+fn span(first: Channel, last: Channel) -> List<Channel> {
+  from = Int(first)
+  to = Int(last)
+  if from <= to { copy Channel.all[from..to + 1] } else { Channel.all[to..from + 1].reversed() }
+}
+
+pub fn text(channels: [Channel]) -> Text {
+  "(@{channels.map(channel => "{channel.number}").join(",")})"
+}
