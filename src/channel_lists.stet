@@ -18,6 +18,15 @@ pub fn parse(text: Str) -> ScanList {
   channels
 }
 
+// Separates a command's channel list, if its last parameter is one, from those before it.
+pub fn split_last(parameters: [Text]) -> ([Text], ScanList?) {
+  if parameters.last() is some(last) and last.starts_with("(") {
+    return (parameters[..parameters.size - 1], parse(last))
+  }
+
+  (parameters, none)
+}
+
 fn parse_channel(text: Str) -> Channel {
   number = text.trim().to_int() else fail Fault.wrong_data_type
   Channel.from_number(number) else fail Fault.out_of_range

@@ -1,4 +1,5 @@
 // Carries out a script's commands on a meter.
+import ./channel_controls
 import ./controls
 import ./faults { Fault }
 import ./headers { Action }
@@ -41,6 +42,8 @@ fn run(edit meter: Meter, statement: Statement) -> Text? {
       values.expect_none(parameters)
       return controls.get(meter, control)
     }
+    :set_channels(control) => channel_controls.set(edit meter, control, parameters)
+    :get_channels(control) => return channel_controls.get(meter, control, parameters)
   }
 
   none

@@ -134,7 +134,7 @@ fn mix(from: F64, to: F64, share: F64) -> F64 { from + (to - from) * share }
 fn line_period(mains: Mains) -> Duration { 1_000_200us / mains }
 
 fn Converter.digitize(edit self, input: F64, range: Range, cycles: F64) -> F64 {
-  full_scale = ranging.amount_of(ranging.full_scale(range))
+  full_scale = ranging.span(range)
   share = input / full_scale + @noise.normal() * noise_at_one_cycle / cycles.sqrt()
   (share * counts_at_full_scale).round() / counts_at_full_scale * full_scale
 }

@@ -1,8 +1,14 @@
 // The command tree: which header means what.
+import ./setup { Family }
 import ./status { Group }
 import ./syntax
 
-pub type Command = act(Action) | set(Control) | get(Control)
+pub type Command =
+  | act(Action)
+  | set(Control)
+  | get(Control)
+  | set_channels(ChannelControl)
+  | get_channels(ChannelControl)
 
 // The commands and queries that take no parameters.
 pub type Action =
@@ -25,8 +31,25 @@ pub type Action =
   | flag_completion
   | ask_completion
 
-// The settings, each of which has a command and a query.
+// The settings of the whole meter, each of which has a command and a query.
 pub type Control = enable(Group) | service_enable | scan_list | sample_count
+
+// The settings that each channel has for itself.
+pub type ChannelControl =
+  | range(Family)
+  | auto_range(Family)
+  | cycles(Family)
+  | aperture(Family)
+  | delay
+  | auto_delay
+
+// The kind of channel that a setting is for, if it isn't for all of them.
+pub fn ChannelControl.family(self) -> Family? {
+  match self {
+    :range(family) | :auto_range(family) | :cycles(family) | :aperture(family) => family
+    :delay | :auto_delay => none
+  }
+}
 
 const command_patterns: List<(Text, Command)> = [
   ("*IDN?", :act(:identify)),
@@ -61,6 +84,23 @@ const control_patterns: List<(Text, Control)> = [
   ("SAMPle:COUNt", :sample_count),
 ]
 
+fn channel_control_patterns() -> List<(Text, ChannelControl)> {
+  var patterns: List<(Text, ChannelControl)> = [
+    ("ROUTe:CHANnel:DELay", :delay),
+    ("ROUTe:CHANnel:DELay:AUTO", :auto_delay),
+  ]
+  for family in Family.all {
+    branch = "[SENSe]:{family.pattern}"
+    patterns.push(("{branch}:NPLCycles", :cycles(family)))
+    patterns.push(("{branch}:APERture", :aperture(family)))
+    if family is :temperature { continue }  // A probe always finds its own range.
+    patterns.push(("{branch}:RANGe:[UPPer]", :range(family)))
+    patterns.push(("{branch}:RANGe:AUTO", :auto_range(family)))
+  }
+
+  patterns
+}
+
 const by_spelling: Map<Text, Command> = index_spellings()
 
 fn index_spellings() -> Map<Text, Command> {
@@ -69,6 +109,11 @@ fn index_spellings() -> Map<Text, Command> {
   for (pattern, control) in control_patterns {
     add_spellings(edit index, pattern, :set(control))
     add_spellings(edit index, "{pattern}?", :get(control))
+  }
+
+  for (pattern, control) in channel_control_patterns() {
+    add_spellings(edit index, pattern, :set_channels(control))
+    add_spellings(edit index, "{pattern}?", :get_channels(control))
   }
 
   index

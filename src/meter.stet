@@ -24,6 +24,8 @@ pub type Meter {
 
 pub fn Meter.new(mains: Mains, seed: Int) -> Meter { Meter { converter: Converter(mains, seed) } }
 
+pub fn Meter.mains(self) -> Mains { @converter.mains }
+
 pub fn Meter.is_scanning(self) -> Bool { @run is not none }
 
 // Time never goes back, so an earlier one does nothing.

@@ -42,6 +42,9 @@ pub fn level_of(peak: F64) -> Level {
 // In volts or ohms.
 pub fn amount_of(level: Level) -> F64 { F64(level) / 1e6 }
 
+// A range's full scale, in volts or ohms.
+pub fn span(range: Range) -> F64 { amount_of(full_scale(range)) }
+
 // The ranges that one kind of measurement has.
 pub table Ladder | lowest: Range | highest: Range {
   volts          | -1            | 3

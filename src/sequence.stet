@@ -57,7 +57,7 @@ fn Meter.hunt(edit self, must_settle: Bool, has_risen: Bool) {
   channel = @channel()
   setup = @config.setup(channel)
   delay = if must_settle { converter.settling_delay(setup) } else { 0s }
-  window = Window { start: @now + delay, length: setup.aperture(@converter.mains) }
+  window = Window { start: @now + delay, length: setup.aperture(@mains()) }
   range = setup.ranger.next_range(converter.level(channel, setup.function, window), has_risen)
   if range == setup.ranger.range { return @enter(:settling(window), window.start) }
 

@@ -17,8 +17,21 @@ pub table Function.overload_flag(self) -> Flag {
   :temperature(_)           => :temperature_overload
 }
 
-pub const fewest_cycles = 0.02
-pub const most_cycles = 200.0
+// The functions as the command tree groups them.
+pub table Family | pattern: Str {
+  voltage        | "VOLTage:[DC]"
+  resistance     | "RESistance"
+  four_wire      | "FRESistance"
+  temperature    | "TEMPerature"
+}
+
+pub table Function.family(self) -> Family {
+  :voltage        => :voltage
+  :resistance     => :resistance
+  :four_wire      => :four_wire
+  :temperature(_) => :temperature
+}
+
 pub const usual_cycles = 1.0
 
 pub data Setup {

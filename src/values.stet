@@ -62,6 +62,21 @@ pub fn integer(text: Str, low: Int, high: Int) -> Int {
   value.round().to_int(low, high) else panic("a number within its limits was rounded out of them")
 }
 
+// Reads a time in seconds, to the nearest microsecond.
+pub fn duration(text: Str, low: Duration, high: Duration, preset: Duration) -> Duration {
+  limits = Limits {
+    low: low.float_seconds(),
+    high: high.float_seconds(),
+    preset: preset.float_seconds(),
+    unit: "S",
+  }
+
+  Duration.from_float_seconds(number(text, limits))
+    else panic("a time within its limits is too long")
+}
+
+pub fn duration_text(time: Duration) -> Text { number_text(time.float_seconds()) }
+
 pub fn boolean_text(is_on: Bool) -> Text {
   if is_on { "1" } else { "0" }
 }

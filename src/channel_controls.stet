@@ -1,0 +1,92 @@
+// Changes and reports the settings that each channel has for itself. A channel list may come last,
+// and without one a command applies to the scan list.
+import ./bench { Channel }
+import ./channel_lists
+import ./config { Config }
+import ./converter
+import ./faults { Fault }
+import ./headers { ChannelControl }
+import ./meter { Meter }
+import ./ranging { Ranger }
+import ./scan { ScanList }
+import ./setup { Mains, Setup, usual_cycles }
+import ./values { Limits }
+
+pub fn set(edit meter: Meter, control: ChannelControl, parameters: [Text]) {
+  (leading, listed) = channel_lists.split_last(parameters)
+  text = values.only(leading)
+  mains = meter.mains()
+  meter.configure(config => {
+    for channel in targets(config, control, listed) {
+      set_one(edit config.setup(channel), control, text, mains)
+    }
+  })
+}
+
+pub fn get(meter: Meter, control: ChannelControl, parameters: [Text]) -> Text {
+  (leading, listed) = channel_lists.split_last(parameters)
+  values.expect_none(leading)
+  channels = targets(meter.config, control, listed)
+  channels.map(channel => get_one(meter.config.setup(channel), control, meter.mains())).join(",")
+}
+
+// A command such as VOLT:NPLC is only for channels that measure voltage. It refuses any other
+// that's listed, and passes over any other in the scan list.
+fn targets(config: Config, control: ChannelControl, listed: ScanList?) -> List<Channel> {
+  asked = listed else config.scan_list
+  family = control.family() else return asked
+  matching = asked.filter(channel => config.setup(channel).function.family() == family)
+  if matching.is_empty() or (listed is not none and matching != asked) {
+    fail Fault.settings_conflict
+  }
+
+  matching
+}
+
+fn set_one(edit setup: Setup, control: ChannelControl, text: Str, mains: Mains) {
+  match control {
+    :range(_) => set_range(edit setup.ranger, text)
+    :auto_range(_) => setup.ranger.is_auto = values.boolean(text)
+    :cycles(_) => setup.cycles = values.number(text, cycle_limits)
+    :aperture(_) => setup.cycles = values.number(text, aperture_limits(mains)) * F64(mains)
+    :delay => setup.delay = values.duration(text, 0s, max_delay, preset: 0s)
+    :auto_delay => setup.delay = if values.boolean(text) {
+      none
+    } else {
+      converter.settling_delay(setup)
+    }
+  }
+}
+
+fn get_one(setup: Setup, control: ChannelControl, mains: Mains) -> Text {
+  match control {
+    :range(_) => values.number_text(ranging.span(setup.ranger.range))
+    :auto_range(_) => values.boolean_text(setup.ranger.is_auto)
+    :cycles(_) => values.number_text(setup.cycles)
+    :aperture(_) => values.duration_text(setup.aperture(mains))
+    :delay => values.duration_text(converter.settling_delay(setup))
+    :auto_delay => values.boolean_text(setup.delay is none)
+  }
+}
+
+const max_delay = 60s
+const cycle_limits = Limits { low: 0.02, high: 200.0, preset: usual_cycles }
+
+fn aperture_limits(mains: Mains) -> Limits {
+  Limits { low, high, preset, .. } = cycle_limits
+  hertz = F64(mains)
+  Limits { low: low / hertz, high: high / hertz, preset: preset / hertz, unit: "S" }
+}
+
+// `text` is AUTO, or the largest value that the script expects.
+fn set_range(edit ranger: Ranger, text: Str) {
+  if values.is_keyword(text, "AUTO") or values.is_keyword(text, "DEFault") {
+    ranger.is_auto = true
+    return
+  }
+
+  ladder = ranger.ladder
+  high = ranging.span(ladder.highest)
+  limits = Limits { low: 0.0, high, preset: high, unit: if ladder is :ohms { "OHM" } else { "V" } }
+  ranger = Ranger.fixed(ladder, ranging.level_of(values.number(text, limits)))
+}
