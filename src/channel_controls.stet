@@ -7,9 +7,11 @@ import ./converter
 import ./faults { Fault }
 import ./headers { ChannelControl }
 import ./meter { Meter }
+import ./probes { Probe }
 import ./ranging { Ranger }
 import ./scan { ScanList }
-import ./setup { Mains, Setup, usual_cycles }
+import ./setup { Family, Function, Mains, Setup, usual_cycles }
+import ./syntax
 import ./values { Limits }
 
 pub fn set(edit meter: Meter, control: ChannelControl, parameters: [Text]) {
@@ -30,6 +32,28 @@ pub fn get(meter: Meter, control: ChannelControl, parameters: [Text]) -> Text {
   channels.map(channel => get_one(meter.config.setup(channel), control, meter.mains())).join(",")
 }
 
+// Prepares one sweep of the channels, with the usual settings. Before them may come a range, or for
+// temperature a kind of probe.
+pub fn configure(edit meter: Meter, family: Family, parameters: [Text]) {
+  (leading, listed) = channel_lists.split_last(parameters)
+  choice: Text? = if leading.is_empty() { none } else { values.only(leading) }
+  meter.configure(config => {
+    config = Config { scan_list: listed else config.scan_list, setups: config.setups }
+    for channel in copy config.scan_list {
+      edit setup = config.setup(channel)
+      setup = chosen_setup(setup, family, choice)
+    }
+  })
+}
+
+fn chosen_setup(present: Setup, family: Family, choice: Text?) -> Setup {
+  text = choice else return present.restarted(family.usual)
+  if family is :temperature { return present.restarted(:temperature(parse_probe(text))) }
+  var setup = present.restarted(family.usual)
+  set_range(edit setup.ranger, text)
+  setup
+}
+
 // A command such as VOLT:NPLC is only for channels that measure voltage. It refuses any other
 // that's listed, and passes over any other in the scan list.
 fn targets(config: Config, control: ChannelControl, listed: ScanList?) -> List<Channel> {
@@ -45,6 +69,14 @@ fn targets(config: Config, control: ChannelControl, listed: ScanList?) -> List<C
 
 fn set_one(edit setup: Setup, control: ChannelControl, text: Str, mains: Mains) {
   match control {
+    :function => {
+      family = parse_family(text)
+      if family != setup.function.family() { setup = setup.restarted(family.usual) }
+    }
+    :probe => {
+      function = Function.temperature(parse_probe(text))
+      setup = Setup { ..setup, function, ranger: setup.restarted(function).ranger }
+    }
     :range(_) => set_range(edit setup.ranger, text)
     :auto_range(_) => setup.ranger.is_auto = values.boolean(text)
     :cycles(_) => setup.cycles = values.number(text, cycle_limits)
@@ -60,6 +92,11 @@ fn set_one(edit setup: Setup, control: ChannelControl, text: Str, mains: Mains) 
 
 fn get_one(setup: Setup, control: ChannelControl, mains: Mains) -> Text {
   match control {
+    :function => "\"{syntax.short_form(setup.function.family().pattern)}\""
+    :probe => {
+      :temperature(probe) = setup.function else panic("the channel has no probe")
+      syntax.short_form(probe.keyword)
+    }
     :range(_) => values.number_text(ranging.span(setup.ranger.range))
     :auto_range(_) => values.boolean_text(setup.ranger.is_auto)
     :cycles(_) => values.number_text(setup.cycles)
@@ -67,6 +104,17 @@ fn get_one(setup: Setup, control: ChannelControl, mains: Mains) -> Text {
     :delay => values.duration_text(converter.settling_delay(setup))
     :auto_delay => values.boolean_text(setup.delay is none)
   }
+}
+
+fn parse_family(text: Str) -> Family {
+  name = values.quoted(text).upper_ascii()
+  Family.all.first_where(family => syntax.spellings(family.pattern).has(name))
+    else fail Fault.illegal_value
+}
+
+fn parse_probe(text: Str) -> Probe {
+  Probe.all.first_where(probe => values.is_keyword(text, probe.keyword))
+    else fail Fault.illegal_value
 }
 
 const max_delay = 60s

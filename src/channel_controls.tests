@@ -37,3 +37,66 @@ test "a setting is refused if it's out of range, or for another function" {
   _ = script.ask("VOLT:RANG 1001;NPLC 0.01;APER 5;:ROUT:CHAN:DEL -1;:RES:NPLC 1;NPLC? (@101)")
   expect script.errors() == [-222, -222, -222, -222, -221, -221]
 }
+
+test "a measurement gives just the values" {
+  var script = Script()
+  (query, expected, tolerance) = each(
+    ("VOLT? (@105)", -12.1, 1e-3),
+    ("VOLT:DC? 100 mV,(@104)", 2.5e-3, 2e-6),
+    ("RES? AUTO,(@202)", 100.67, 2e-3),
+    ("FRES? 1 MOHM,(@206)", 998_400.0, 20.0),
+    ("RES? (@210)", 9.9e37, 0.0),
+    ("TEMP? (@302)", 0.0, 0.05),
+    ("TEMP? RTD,(@308)", 180.0, 0.05),
+    ("TEMP? thermistor,(@309)", 48.5, 0.05),
+  )
+  found = script.numbers("MEAS:{query}")
+  expect found.size == 1 and found[0].is_near(expected, tolerance)
+}
+
+test "each function has its own overload bit" {
+  var script = Script()
+  (query, bit) = each(("VOLT? 1,(@106)", "1"), ("TEMP? (@305)", "16"), ("FRES? (@210)", "512"))
+  expect script.ask("MEAS:{query};:STAT:QUES?") == "+9.90000000E+37;{bit}"
+}
+
+test "configuring sets the scan list and the usual settings, and leaves other channels alone" {
+  var script = Script()
+  _ = script.ask("VOLT:NPLC 10,(@101,201);:SAMP:COUN 5;:CONF:RES 1k,(@201)")
+  expect script.errors() == [-131]
+  _ = script.ask("CONF:RES 1kohm,(@201:202)")
+  expect script.ask("ROUT:SCAN?;:SAMP:COUN?;:FUNC? (@101,201)") == `(@201,202);1;"VOLT","RES"`
+  expect script.numbers("RES:NPLC?") == [1.0, 1.0] and script.numbers("VOLT:NPLC? (@101)") == [10.0]
+}
+
+test "one scan can mix functions" {
+  var script = Script()
+  _ = script.ask(`FUNC "fres",(@203);FUNC 'TEMPerature',(@306);TEMP:TRAN RTD,(@306)`)
+  _ = script.ask("ROUT:SCAN (@101,203,306);:TEMP:NPLC 10;:FRES:NPLC 100")
+  expect script.ask("TEMP:TRAN?;NPLC?;:SYST:ERR:COUN?") == "RTD;+1.00000000E+01;0"
+  expect helpers.column(script.numbers("READ?"), 0).map(value => value.round_to(1))
+    == [1.6, 1103.0, 37.0]
+}
+
+test "measuring a steady signal again doesn't move the range" {
+  var script = Script()
+  _ = script.ask("MEAS:VOLT? (@101:108);*CLS")
+  _ = script.ask("MEAS:VOLT? (@108:101)")
+  expect script.ask("STAT:OPER?") == "274"  // It settled, measured and completed, but didn't range.
+}
+
+test "a refused command changes no channel, even those listed before the bad one" {
+  var script = Script()
+  _ = script.ask("CONF:RES (@201)")
+  before = script.meter.config
+  _ = script.ask(
+    each(
+      "VOLT:NPLC 10,(@101,201)",
+      "CONF:VOLT 2000,(@102)",
+      "MEAS:TEMP? IR,(@301)",
+      "FUNC 'AMPS'",
+      "FUNC VOLT",
+    )
+  )
+  expect script.errors().size == 1 and script.meter.config == before
+}

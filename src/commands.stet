@@ -44,6 +44,13 @@ fn run(edit meter: Meter, statement: Statement) -> Text? {
     }
     :set_channels(control) => channel_controls.set(edit meter, control, parameters)
     :get_channels(control) => return channel_controls.get(meter, control, parameters)
+    :configure(family) => channel_controls.configure(edit meter, family, parameters)
+    :measure(family) => {
+      channel_controls.configure(edit meter, family, parameters)
+      meter.initiate()
+      meter.finish()
+      return readout.values_text(meter.scan.buffer)
+    }
   }
 
   none

@@ -9,6 +9,8 @@ pub type Command =
   | get(Control)
   | set_channels(ChannelControl)
   | get_channels(ChannelControl)
+  | configure(Family)
+  | measure(Family)
 
 // The commands and queries that take no parameters.
 pub type Action =
@@ -36,6 +38,8 @@ pub type Control = enable(Group) | service_enable | scan_list | sample_count
 
 // The settings that each channel has for itself.
 pub type ChannelControl =
+  | function
+  | probe
   | range(Family)
   | auto_range(Family)
   | cycles(Family)
@@ -47,7 +51,8 @@ pub type ChannelControl =
 pub fn ChannelControl.family(self) -> Family? {
   match self {
     :range(family) | :auto_range(family) | :cycles(family) | :aperture(family) => family
-    :delay | :auto_delay => none
+    :probe => :temperature
+    :function | :delay | :auto_delay => none
   }
 }
 
@@ -86,6 +91,8 @@ const control_patterns: List<(Text, Control)> = [
 
 fn channel_control_patterns() -> List<(Text, ChannelControl)> {
   var patterns: List<(Text, ChannelControl)> = [
+    ("[SENSe]:FUNCtion", :function),
+    ("[SENSe]:TEMPerature:TRANsducer", :probe),
     ("ROUTe:CHANnel:DELay", :delay),
     ("ROUTe:CHANnel:DELay:AUTO", :auto_delay),
   ]
@@ -106,6 +113,11 @@ const by_spelling: Map<Text, Command> = index_spellings()
 fn index_spellings() -> Map<Text, Command> {
   var index = Map<Text, Command>()
   for (pattern, command) in command_patterns { add_spellings(edit index, pattern, command) }
+  for family in Family.all {
+    add_spellings(edit index, "CONFigure:{family.pattern}", :configure(family))
+    add_spellings(edit index, "MEASure:{family.pattern}?", :measure(family))
+  }
+
   for (pattern, control) in control_patterns {
     add_spellings(edit index, pattern, :set(control))
     add_spellings(edit index, "{pattern}?", :get(control))

@@ -7,6 +7,10 @@ const overload_marker = 9.9e37  // SCPI's infinity.
 
 pub fn text(readings: [Reading]) -> Text { readings.map(reading_text).join(",") }
 
+pub fn values_text(readings: [Reading]) -> Text {
+  readings.map(reading => value_text(reading.measurement.value)).join(",")
+}
+
 fn reading_text(reading: Reading) -> Text {
   measurement = reading.measurement
   "{value_text(measurement.value)},{time_text(measurement.time)},{reading.channel.number}"

@@ -18,11 +18,11 @@ pub table Function.overload_flag(self) -> Flag {
 }
 
 // The functions as the command tree groups them.
-pub table Family | pattern: Str {
-  voltage        | "VOLTage:[DC]"
-  resistance     | "RESistance"
-  four_wire      | "FRESistance"
-  temperature    | "TEMPerature"
+pub table Family | pattern: Str   | usual: Function {
+  voltage        | "VOLTage:[DC]" | :voltage
+  resistance     | "RESistance"   | :resistance
+  four_wire      | "FRESistance"  | :four_wire
+  temperature    | "TEMPerature"  | :temperature(:thermocouple)
 }
 
 pub table Function.family(self) -> Family {
@@ -43,6 +43,17 @@ pub data Setup {
 
 pub fn Setup.new(function: Function) -> Setup {
   Setup { function, ranger: Ranger(function.ladder()) }
+}
+
+// Starts afresh, but from the present range if the function has it, so that measuring the same
+// signal again and again doesn't send the range to the top and back each time.
+pub fn Setup.restarted(self, function: Function) -> Setup {
+  claim result.function == function and result.ranger.is_auto
+  claim if function.ladder() == @ranger.ladder { result.ranger.range == @ranger.range }
+
+  var fresh = Setup(function)
+  if fresh.ranger.ladder == @ranger.ladder { fresh.ranger.range = @ranger.range }
+  fresh
 }
 
 // The power line's nominal frequency, in hertz.

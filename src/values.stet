@@ -24,6 +24,14 @@ pub fn boolean(text: Str) -> Bool {
   }
 }
 
+pub fn quoted(text: Str) -> Str {
+  for quote in ["\"", "'"] {
+    if text.strip_prefix(quote)?.strip_suffix(quote) is some(inside) { return inside }
+  }
+
+  fail Fault.wrong_data_type
+}
+
 // What a numeric setting accepts. `unit` is its suffix in capitals, if it has one.
 pub data Limits { low: F64, high: F64, preset: F64, unit: Text = "" }
 
