@@ -47,8 +47,7 @@ fn run(edit meter: Meter, statement: Statement) -> Text? {
     :configure(family) => channel_controls.configure(edit meter, family, parameters)
     :measure(family) => {
       channel_controls.configure(edit meter, family, parameters)
-      meter.initiate()
-      meter.finish()
+      meter.run_scan()
       return readout.values_text(meter.scan.buffer)
     }
   }
@@ -70,10 +69,11 @@ fn act(edit meter: Meter, action: Action) -> Text? {
     :error_count => return "{meter.status.errors.size}"
     :reset => meter.reset()
     :initiate => meter.initiate()
+    :bus_trigger => meter.bus_trigger()
     :abort => meter.abort()
     :fetch => return fetch(edit meter)
     :initiate_and_fetch => {
-      meter.initiate()
+      meter.run_scan()
       return fetch(edit meter)
     }
     :wait => meter.finish()

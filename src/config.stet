@@ -2,8 +2,11 @@
 import ./bench { Channel }
 import ./scan { Count, Plan, ScanList }
 import ./setup { Setup }
+import ./triggers { Layer, Stage }
 
 pub data Config {
+  arm: Layer = Layer {},
+  trigger: Layer = Layer {},
   scan_list: ScanList = [Channel.cell],
   samples: Count = 1,
   setups: List<Setup> = Channel.all.map(_ => Setup(:voltage)),
@@ -11,6 +14,13 @@ pub data Config {
 
 pub fn Config.setup(self, channel: Channel) -> edit Setup { @setups[Int(channel)] }
 
+pub fn Config.layer(self, stage: Stage) -> edit Layer {
+  match stage {
+    :arm => @arm
+    :trigger => @trigger
+  }
+}
+
 pub fn Config.plan(self) -> Plan {
-  Plan { arms: 1, triggers: 1, channels: @scan_list, samples: @samples }
+  Plan { arms: @arm.count, triggers: @trigger.count, channels: @scan_list, samples: @samples }
 }

@@ -6,7 +6,10 @@ pub table Fault         | code: Int | message: Str {
   missing_parameter     | -109      | "Missing parameter"
   undefined_header      | -113      | "Undefined header"
   invalid_suffix        | -131      | "Invalid suffix"
+  trigger_ignored       | -211      | "Trigger ignored"
   init_ignored          | -213      | "Init ignored"
+  trigger_deadlock      | -214      | "Trigger deadlock"
+  arm_deadlock          | -215      | "Arm deadlock"
   settings_conflict     | -221      | "Settings conflict"
   out_of_range          | -222      | "Data out of range"
   illegal_value         | -224      | "Illegal parameter value"

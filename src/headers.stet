@@ -2,6 +2,7 @@
 import ./setup { Family }
 import ./status { Group }
 import ./syntax
+import ./triggers { Stage }
 
 pub type Command =
   | act(Action)
@@ -26,6 +27,7 @@ pub type Action =
   | error_count
   | reset
   | initiate
+  | bus_trigger
   | abort
   | fetch
   | initiate_and_fetch
@@ -34,7 +36,15 @@ pub type Action =
   | ask_completion
 
 // The settings of the whole meter, each of which has a command and a query.
-pub type Control = enable(Group) | service_enable | scan_list | sample_count
+pub type Control =
+  | enable(Group)
+  | service_enable
+  | scan_list
+  | sample_count
+  | source(Stage)
+  | count(Stage)
+  | interval(Stage)
+  | delay(Stage)
 
 // The settings that each channel has for itself.
 pub type ChannelControl =
@@ -63,6 +73,7 @@ const command_patterns: List<(Text, Command)> = [
   ("*STB?", :act(:status_byte)),
   ("*ESR?", :act(:events(:standard))),
   ("*RST", :act(:reset)),
+  ("*TRG", :act(:bus_trigger)),
   ("*WAI", :act(:wait)),
   ("*OPC", :act(:flag_completion)),
   ("*OPC?", :act(:ask_completion)),
@@ -80,14 +91,24 @@ const command_patterns: List<(Text, Command)> = [
   ("SYSTem:ERRor:COUNt?", :act(:error_count)),
 ]
 
-const control_patterns: List<(Text, Control)> = [
-  ("*ESE", :enable(:standard)),
-  ("*SRE", :service_enable),
-  ("STATus:OPERation:ENABle", :enable(:operation)),
-  ("STATus:QUEStionable:ENABle", :enable(:questionable)),
-  ("ROUTe:SCAN", :scan_list),
-  ("SAMPle:COUNt", :sample_count),
-]
+fn control_patterns() -> List<(Text, Control)> {
+  var patterns: List<(Text, Control)> = [
+    ("*ESE", :enable(:standard)),
+    ("*SRE", :service_enable),
+    ("STATus:OPERation:ENABle", :enable(:operation)),
+    ("STATus:QUEStionable:ENABle", :enable(:questionable)),
+    ("ROUTe:SCAN", :scan_list),
+    ("SAMPle:COUNt", :sample_count),
+  ]
+  for stage in Stage.all {
+    patterns.push(("{stage.pattern}:SOURce", :source(stage)))
+    patterns.push(("{stage.pattern}:COUNt", :count(stage)))
+    patterns.push(("{stage.pattern}:TIMer", :interval(stage)))
+    patterns.push(("{stage.pattern}:DELay", :delay(stage)))
+  }
+
+  patterns
+}
 
 fn channel_control_patterns() -> List<(Text, ChannelControl)> {
   var patterns: List<(Text, ChannelControl)> = [
@@ -118,7 +139,7 @@ fn index_spellings() -> Map<Text, Command> {
     add_spellings(edit index, "MEASure:{family.pattern}?", :measure(family))
   }
 
-  for (pattern, control) in control_patterns {
+  for (pattern, control) in control_patterns() {
     add_spellings(edit index, pattern, :set(control))
     add_spellings(edit index, "{pattern}?", :get(control))
   }

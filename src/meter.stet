@@ -9,6 +9,7 @@ import ./relays { Relays }
 import ./scan { Measurement, Place, Reading, Scan }
 import ./setup { Mains }
 import ./status { Flag, Status }
+import ./triggers { Stage }
 import ./waveforms { Window }
 
 pub type Meter {
@@ -30,13 +31,20 @@ pub fn Meter.is_scanning(self) -> Bool { @run is not none }
 
 // Time never goes back, so an earlier one does nothing.
 pub fn Meter.advance(edit self, time: Duration) {
-  while @run?.due is some(due) and due <= time { @step() }
+  while @run?.due is some(due) and due <= time {
+    @now = due
+    @step()
+  }
+
   @now = max(@now, time)
 }
 
 // Runs ahead to the end of the scan. The caller has to let real time catch up with `now`.
 pub fn Meter.finish(edit self) {
-  while @is_scanning() { @step() }
+  while @run?.due is some(due) { @advance(due) }
+
+  // The script can't send *TRG while it waits.
+  if @run?.phase is some(:waiting(stage)) { fail stage.deadlock }
 }
 
 // The only way for a script to change the settings, apart from a reset.
@@ -57,7 +65,26 @@ pub fn Meter.initiate(edit self) {
   @scan = Scan(@config.plan())
   @converter.discharge()
   @status.clear_conditions()
-  @begin_run()
+  @run = Run { started_at: @now }
+  @await_event(:arm)
+  @advance(@now)
+}
+
+// Runs a whole scan, or doesn't start one if it would need *TRG.
+pub fn Meter.run_scan(edit self) {
+  for stage in Stage.all {
+    if @config.layer(stage).source is :bus { fail stage.deadlock }
+  }
+
+  @initiate()
+  @finish()
+}
+
+pub fn Meter.bus_trigger(edit self) {
+  run = @run else fail Fault.trigger_ignored
+  if run.due is not none { fail Fault.trigger_ignored }
+  @step()
+  @advance(@now)
 }
 
 // Stops the scan, and keeps the readings that it had finished.

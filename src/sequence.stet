@@ -1,19 +1,33 @@
-// The steps of a running scan: switch to a channel, hunt for its range, settle, and convert.
+// The steps of a running scan: wait for the arm and the trigger, and then for each channel switch,
+// hunt for its range, settle, and convert.
 part of meter
 
 const range_change_time = 5ms
 
 // What the meter is busy with.
-type Phase = switching | ranging(has_risen: Bool) | settling(Window) | converting(Window)
+type Phase =
+  | waiting(Stage)
+  | delaying(Stage)
+  | switching
+  | ranging(has_risen: Bool)
+  | settling(Window)
+  | converting(Window)
 
-table Phase.flag(self) -> Flag {
-  :switching or :settling(_) => :settling
-  :ranging(_)                => :ranging
-  :converting(_)             => :measuring
+fn Phase.flag(self) -> Flag {
+  match self {
+    :waiting(stage) => stage.waiting
+    :delaying(_) | :switching | :settling(_) => :settling
+    :ranging(_) => :ranging
+    :converting(_) => :measuring
+  }
 }
 
-// `due` is when the phase ends.
-type Run { started_at: Duration, phase: Phase, due: Duration }
+type Run {
+  started_at: Duration,
+  phase: Phase = :waiting(:arm),
+  due: Duration? = none,  // When the phase ends, or none if it's waiting for *TRG.
+  last_events: [Duration?; 2] = [none, none],  // For each stage.
+}
 
 fn Meter.running(self) -> edit Run { @run else panic("no scan is running") }
 
@@ -21,12 +35,7 @@ fn Meter.place(self) -> Place { @scan.next else panic("the running scan is compl
 
 fn Meter.channel(self) -> Channel { @scan.plan.channels[@place().slot] }
 
-fn Meter.begin_run(edit self) {
-  @run = Run { started_at: @now, phase: :switching, due: @now }
-  @switch_channel()
-}
-
-fn Meter.enter(edit self, phase: Phase, due: Duration) {
+fn Meter.enter(edit self, phase: Phase, due: Duration?) {
   @status.lower(@running().phase.flag())
   @status.raise(phase.flag())
   edit run = @running()
@@ -34,16 +43,35 @@ fn Meter.enter(edit self, phase: Phase, due: Duration) {
   run.due = due
 }
 
-// Moves time on to the end of the current phase, and begins the next.
+// Begins the next phase, now that the current one has ended.
 fn Meter.step(edit self) {
-  Run { phase, due, .. } = @running()
-  @now = due
-  match phase {
+  match @running().phase {
+    :waiting(stage) => @accept_event(stage)
+    :delaying(:arm) => @await_event(:trigger)
+    :delaying(:trigger) => @switch_channel()
     :switching => @hunt(must_settle: true, has_risen: false)
     :ranging(has_risen) => @hunt(must_settle: true, has_risen)
     :settling(window) => @enter(:converting(window), window.end())
     :converting(window) => @store_reading(window)
   }
+}
+
+fn Meter.await_event(edit self, stage: Stage) {
+  layer = @config.layer(stage)
+  if layer.source is :immediate { return @accept_event(stage) }
+  previous = @running().last_events[Int(stage)]
+  if layer.is_overrun(@now, previous) { @status.raise(:timer_overrun) }
+  @enter(:waiting(stage), layer.next_event(@now, previous))
+}
+
+fn Meter.accept_event(edit self, stage: Stage) {
+  now = @now
+
+  // Each arm starts the trigger layer's timer afresh.
+  edit run = @running()
+  if stage is :arm { run.last_events = [none, none] }
+  run.last_events[Int(stage)] = now
+  @enter(:delaying(stage), now + @config.layer(stage).delay)
 }
 
 fn Meter.switch_channel(edit self) {
@@ -85,6 +113,7 @@ fn Meter.store_reading(edit self, window: Window) {
       @abort()
     }
     some(next) if next.sample > 0 => @hunt(must_settle: false, has_risen: false)
-    some(_) => @switch_channel()
+    some(next) if next.slot > 0 => @switch_channel()
+    some(next) => @await_event(if next.trigger > 0 { :trigger } else { :arm })
   }
 }

@@ -18,8 +18,11 @@ pub table Flag         | group: Group  | bit: u16 {
   settling             | :operation    | 2
   ranging              | :operation    | 4
   measuring            | :operation    | 16
+  waiting_for_trigger  | :operation    | 32
+  waiting_for_arm      | :operation    | 64
   scan_complete        | :operation    | 256
   voltage_overload     | :questionable | 1
+  timer_overrun        | :questionable | 4
   temperature_overload | :questionable | 16
   resistance_overload  | :questionable | 512
   buffer_overflow      | :questionable | 4096

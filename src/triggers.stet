@@ -1,0 +1,43 @@
+// The two layers of the trigger model. Each waits for its event and then for its delay. The arm
+// layer then lets in some triggers, and the trigger layer starts a sweep of the scan list.
+import ./bench
+import ./faults { Fault }
+import ./scan { Count }
+import ./status { Flag }
+
+pub table Stage | pattern: Str | waiting: Flag        | deadlock: Fault {
+  arm           | "ARM"        | :waiting_for_arm     | :arm_deadlock
+  trigger       | "TRIGger"    | :waiting_for_trigger | :trigger_deadlock
+}
+
+pub table Source | keyword: Str {
+  immediate      | "IMMediate"
+  bus            | "BUS"
+  timer          | "TIMer"
+  external       | "EXTernal"
+}
+
+pub const usual_interval = 1s
+
+pub data Layer {
+  source: Source = :immediate,
+  count: Count = 1,
+  interval: Duration = usual_interval,
+  delay: Duration = 0s,
+}
+
+// When a layer that starts to wait at `now` gets its event, or none if only *TRG can give it one.
+// `previous` is its last event, unless this will be the first of its count.
+pub fn Layer.next_event(self, now: Duration, previous: Duration?) -> Duration? {
+  match @source {
+    :immediate => now
+    :bus => none
+    :timer => if previous is some(time) { max(now, time + @interval) } else { now }
+    :external => now.round_down(bench.pulse_period) + bench.pulse_period
+  }
+}
+
+// Whether the timer ran out while the meter was still busy. Its event is then late, but not lost.
+pub fn Layer.is_overrun(self, now: Duration, previous: Duration?) -> Bool {
+  @source is :timer and previous is some(time) and time + @interval < now
+}
