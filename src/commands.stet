@@ -5,6 +5,7 @@ import ./faults { Fault }
 import ./headers { Action }
 import ./meter { Meter }
 import ./readout
+import ./scan
 import ./syntax { Statement }
 import ./values
 
@@ -48,8 +49,9 @@ fn run(edit meter: Meter, statement: Statement) -> Text? {
     :measure(family) => {
       channel_controls.configure(edit meter, family, parameters)
       meter.run_scan()
-      return readout.values_text(meter.scan.buffer)
+      return readout.text(meter.scan.buffer, [:reading])
     }
+    :remove_readings => return remove_readings(edit meter, parameters)
   }
 
   none
@@ -72,6 +74,7 @@ fn act(edit meter: Meter, action: Action) -> Text? {
     :bus_trigger => meter.bus_trigger()
     :abort => meter.abort()
     :fetch => return fetch(edit meter)
+    :reading_count => return "{meter.scan.buffer.size}"
     :initiate_and_fetch => {
       meter.run_scan()
       return fetch(edit meter)
@@ -90,7 +93,18 @@ fn act(edit meter: Meter, action: Action) -> Text? {
 fn fetch(edit meter: Meter) -> Text {
   meter.finish()
   if meter.scan.buffer.is_empty() { fail Fault.no_readings }
-  readout.text(meter.scan.buffer)
+  readout.text(meter.scan.buffer, meter.elements)
+}
+
+// Without a count, it takes all that there are, which may be none.
+fn remove_readings(edit meter: Meter, parameters: [Text]) -> Text {
+  count = if parameters.is_empty() {
+    meter.scan.buffer.size
+  } else {
+    values.integer(values.only(parameters), 1, scan.buffer_size)
+  }
+
+  readout.text(meter.remove_readings(count), meter.elements)
 }
 
 fn error_text(entry: Fault?) -> Text {

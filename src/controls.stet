@@ -3,6 +3,7 @@ import ./channel_lists
 import ./faults { Fault }
 import ./headers { Control }
 import ./meter { Meter }
+import ./readout
 import ./scan { Count }
 import ./syntax
 import ./triggers { Source }
@@ -11,36 +12,47 @@ import ./values
 const max_wait = 1h
 
 pub fn set(edit meter: Meter, control: Control, parameters: [Text]) {
-  text = values.only(parameters)
   match control {
-    :enable(group) => meter.status.set_enable(group, u16(values.integer(text, 0, group.max_enable)))
-    :service_enable => meter.status.set_service_enable(u16(values.integer(text, 0, 255)))
-    :scan_list => meter.configure(config => config.scan_list = channel_lists.parse(text))
-    :sample_count => meter.configure(config => config.samples = count(text))
-    :source(stage) => meter.configure(config => config.layer(stage).source = source(text))
-    :count(stage) => meter.configure(config => config.layer(stage).count = count(text))
+    :enable(group) => meter.status.set_enable(group, mask(parameters, group.max_enable))
+    :service_enable => meter.status.set_service_enable(mask(parameters, 255))
+    :elements => meter.elements = readout.parse_elements(parameters)
+    :scan_list => {
+      channels = channel_lists.parse(values.only(parameters))
+      meter.configure(config => config.scan_list = channels)
+    }
+    :sample_count => meter.configure(config => config.samples = count(parameters))
+    :source(stage) => meter.configure(config => config.layer(stage).source = source(parameters))
+    :count(stage) => meter.configure(config => config.layer(stage).count = count(parameters))
     :interval(stage) => {
-      interval = values.duration(text, 1ms, max_wait, preset: triggers.usual_interval)
+      interval = values.duration(values.only(parameters), 1ms, max_wait, triggers.usual_interval)
       meter.configure(config => config.layer(stage).interval = interval)
     }
     :delay(stage) => {
-      delay = values.duration(text, 0s, max_wait, preset: 0s)
+      delay = values.duration(values.only(parameters), 0s, max_wait, preset: 0s)
       meter.configure(config => config.layer(stage).delay = delay)
     }
   }
 }
 
-fn source(text: Str) -> Source {
+fn mask(parameters: [Text], high: Int) -> u16 {
+  u16(values.integer(values.only(parameters), 0, high))
+}
+
+fn source(parameters: [Text]) -> Source {
+  text = values.only(parameters)
   Source.all.first_where(each => values.is_keyword(text, each.keyword))
     else fail Fault.illegal_value
 }
 
-fn count(text: Str) -> Count { Count(values.integer(text, 1, scan.max_count)) }
+fn count(parameters: [Text]) -> Count {
+  Count(values.integer(values.only(parameters), 1, scan.max_count))
+}
 
 pub fn get(meter: Meter, control: Control) -> Text {
   match control {
     :enable(group) => "{meter.status.register(group).enable}"
     :service_enable => "{meter.status.service_enable}"
+    :elements => readout.elements_text(meter.elements)
     :scan_list => channel_lists.text(meter.config.scan_list)
     :sample_count => "{meter.config.samples}"
     :source(stage) => syntax.short_form(meter.config.layer(stage).source.keyword)

@@ -12,6 +12,7 @@ pub type Command =
   | get_channels(ChannelControl)
   | configure(Family)
   | measure(Family)
+  | remove_readings
 
 // The commands and queries that take no parameters.
 pub type Action =
@@ -30,6 +31,7 @@ pub type Action =
   | bus_trigger
   | abort
   | fetch
+  | reading_count
   | initiate_and_fetch
   | wait
   | flag_completion
@@ -41,6 +43,7 @@ pub type Control =
   | service_enable
   | scan_list
   | sample_count
+  | elements
   | source(Stage)
   | count(Stage)
   | interval(Stage)
@@ -81,6 +84,8 @@ const command_patterns: List<(Text, Command)> = [
   ("ABORt", :act(:abort)),
   ("FETCh?", :act(:fetch)),
   ("READ?", :act(:initiate_and_fetch)),
+  ("DATA:POINts?", :act(:reading_count)),
+  ("DATA:REMove?", :remove_readings),
   ("STATus:PRESet", :act(:preset_status)),
   ("STATus:OPERation:[EVENt]?", :act(:events(:operation))),
   ("STATus:OPERation:CONDition?", :act(:condition(:operation))),
@@ -99,6 +104,7 @@ fn control_patterns() -> List<(Text, Control)> {
     ("STATus:QUEStionable:ENABle", :enable(:questionable)),
     ("ROUTe:SCAN", :scan_list),
     ("SAMPle:COUNt", :sample_count),
+    ("FORMat:ELEMents", :elements),
   ]
   for stage in Stage.all {
     patterns.push(("{stage.pattern}:SOURce", :source(stage)))

@@ -5,6 +5,7 @@ import ./bench { Channel }
 import ./config { Config }
 import ./converter { Converter }
 import ./faults { Fault }
+import ./readout { Element }
 import ./relays { Relays }
 import ./scan { Measurement, Place, Reading, Scan }
 import ./setup { Mains }
@@ -14,6 +15,7 @@ import ./waveforms { Window }
 
 pub type Meter {
   pub status: Status = Status(),
+  pub elements: List<Element> = readout.usual_elements,
   pub readonly now: Duration = 0s,  // The time since power-on.
   pub readonly config: Config = Config {},
   pub readonly scan: Scan = Scan(Config {}.plan()),  // The running scan, or else the latest.
@@ -94,6 +96,11 @@ pub fn Meter.abort(edit self) {
   if replace(edit @flags_completion, false) { @status.raise(:operation_complete) }
 }
 
+pub fn Meter.remove_readings(edit self, count: Size) -> List<Reading> {
+  if count > @scan.buffer.size { fail Fault.out_of_range }
+  @scan.remove(count)
+}
+
 // Sets the operation complete bit once no scan is running.
 pub fn Meter.flag_completion(edit self) {
   if @is_scanning() { @flags_completion = true } else { @status.raise(:operation_complete) }
@@ -110,5 +117,6 @@ pub fn Meter.reset(edit self) {
   @abort()
   @status.clear_conditions()
   @config = Config {}
+  @elements = readout.usual_elements
   @scan = Scan(@config.plan())
 }

@@ -18,11 +18,11 @@ pub table Function.overload_flag(self) -> Flag {
 }
 
 // The functions as the command tree groups them.
-pub table Family | pattern: Str   | usual: Function {
-  voltage        | "VOLTage:[DC]" | :voltage
-  resistance     | "RESistance"   | :resistance
-  four_wire      | "FRESistance"  | :four_wire
-  temperature    | "TEMPerature"  | :temperature(:thermocouple)
+pub table Family | pattern: Str   | unit: Str | usual: Function {
+  voltage        | "VOLTage:[DC]" | "VDC"     | :voltage
+  resistance     | "RESistance"   | "OHM"     | :resistance
+  four_wire      | "FRESistance"  | "OHM"     | :four_wire
+  temperature    | "TEMPerature"  | "C"       | :temperature(:thermocouple)
 }
 
 pub table Function.family(self) -> Family {
