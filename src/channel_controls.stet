@@ -32,6 +32,12 @@ pub fn get(meter: Meter, control: ChannelControl, parameters: [Text]) -> Text {
   channels.map(channel => get_one(meter.config.setup(channel), control, meter.mains())).join(",")
 }
 
+pub fn labels(meter: Meter, parameters: [Text]) -> Text {
+  (leading, listed) = channel_lists.split_last(parameters)
+  values.expect_none(leading)
+  (listed else meter.config.scan_list).map(channel => "\"{channel.label}\"").join(",")
+}
+
 // Prepares one sweep of the channels, with the usual settings. Before them may come a range, or for
 // temperature a kind of probe.
 pub fn configure(edit meter: Meter, family: Family, parameters: [Text]) {

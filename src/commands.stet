@@ -1,5 +1,6 @@
 // Carries out a script's commands on a meter.
 import ./channel_controls
+import ./channel_lists
 import ./controls
 import ./faults { Fault }
 import ./headers { Action }
@@ -51,6 +52,7 @@ fn run(edit meter: Meter, statement: Statement) -> Text? {
       meter.run_scan()
       return readout.text(meter.scan.buffer, [:reading])
     }
+    :labels => return channel_controls.labels(meter, parameters)
     :remove_readings => return remove_readings(edit meter, parameters)
   }
 
@@ -79,6 +81,9 @@ fn act(edit meter: Meter, action: Action) -> Text? {
       meter.run_scan()
       return fetch(edit meter)
     }
+    :closed_relays => return channel_lists.text(meter.relays.closed_channels(meter.now))
+    :relay_log => return relay_log(meter)
+    :line_frequency => return "{meter.mains()}"
     :wait => meter.finish()
     :flag_completion => meter.flag_completion()
     :ask_completion => {
@@ -105,6 +110,20 @@ fn remove_readings(edit meter: Meter, parameters: [Text]) -> Text {
   }
 
   readout.text(meter.remove_readings(count), meter.elements)
+}
+
+// The time, channel and direction of each movement that has already happened.
+fn relay_log(meter: Meter) -> Text {
+  var entries = List<Text>()
+  for contact in meter.relays.contacts {
+    for (moved_at, word) in [(some(contact.closed_at), "CLOSE"), (contact.opened_at, "OPEN")] {
+      if moved_at is some(time) and time <= meter.now {
+        entries.push("{readout.time_text(time)},{contact.channel.number},{word}")
+      }
+    }
+  }
+
+  entries.join(",")
 }
 
 fn error_text(entry: Fault?) -> Text {

@@ -76,3 +76,19 @@ test "a completed scan can show in the status byte" {
   var script = Script()
   expect script.ask("STAT:OPER:ENAB 256;:INIT;*STB?;*WAI;*STB?;:STAT:OPER?;*STB?") == "0;128;278;0"
 }
+
+test "a script can watch one relay open before the next closes" {
+  var script = Script()
+  _ = script.ask("CONF:VOLT 10,(@101,102);:INIT")
+  script.sleep(26ms)
+  expect script.ask("ROUT:CLOS:STAT?") == "(@101)"
+  script.sleep(2ms)
+  expect script.ask("ROUT:CLOS:STAT?;:DIAG:REL:LOG?") == "(@);0.003000,101,CLOSE,0.027000,101,OPEN"
+  expect script.ask("*WAI;DIAG:REL:LOG?").ends_with("OPEN,0.030000,102,CLOSE,0.054000,102,OPEN")
+}
+
+test "a script can ask what's wired to a channel" {
+  var script = Script()
+  expect script.ask("ROUT:CHAN:LAB?;LAB? (@210,305)")
+    == `"alkaline cell";"nothing","broken thermocouple"`
+}

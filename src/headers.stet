@@ -13,6 +13,7 @@ pub type Command =
   | configure(Family)
   | measure(Family)
   | remove_readings
+  | labels
 
 // The commands and queries that take no parameters.
 pub type Action =
@@ -32,6 +33,9 @@ pub type Action =
   | abort
   | fetch
   | reading_count
+  | closed_relays
+  | relay_log
+  | line_frequency
   | initiate_and_fetch
   | wait
   | flag_completion
@@ -86,6 +90,10 @@ const command_patterns: List<(Text, Command)> = [
   ("READ?", :act(:initiate_and_fetch)),
   ("DATA:POINts?", :act(:reading_count)),
   ("DATA:REMove?", :remove_readings),
+  ("ROUTe:CHANnel:LABel?", :labels),
+  ("ROUTe:CLOSe:STATe?", :act(:closed_relays)),
+  ("DIAGnostic:RELay:LOG?", :act(:relay_log)),
+  ("SYSTem:LFRequency?", :act(:line_frequency)),
   ("STATus:PRESet", :act(:preset_status)),
   ("STATus:OPERation:[EVENt]?", :act(:events(:operation))),
   ("STATus:OPERation:CONDition?", :act(:condition(:operation))),

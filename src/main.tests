@@ -19,6 +19,12 @@ test "the meter answers lines, however they're split or ended" with scenarios {
   })
 }
 
+test "the line frequency sets the length of a cycle" with scenarios {
+  scenarios.run(main, settings: ["--listen", "127.0.0.1:8090", "--mains", "60"], () => {
+    expect send("a", "SYST:LFR?;:VOLT:APER?\n") == "60;+1.66670000E-02\n"
+  })
+}
+
 test "a line that's too long is dropped whole, with an error" with scenarios {
   with_server(() => {
     expect send("a", "{"*IDN?;".repeat(700)}\nSYST:ERR?\n") == "-363,\"Input buffer overrun\"\n"
