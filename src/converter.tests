@@ -86,3 +86,10 @@ test "leftover charge doesn't hide a probe that's too hot" {
   _ = converter.measure(:heat_sink, setup, 0s, 10ms)
   expect converter.measure(:hot_plate, setup, 1s, 0s) is :overload
 }
+
+test "leftover charge can push a good probe off its scale" {
+  setup = Setup { ..Setup(:temperature(:thermocouple)), cycles: 0.02 }
+  var converter = Converter(50, seed: 1)
+  _ = converter.measure(:reference, on_range(:voltage, 1), 0s, 10ms)
+  expect converter.measure(:kettle, setup, 1s, 0s) is :overload
+}

@@ -1,0 +1,58 @@
+import ./helpers { Script }
+
+const odd_parameters: [Str] = [
+  "", "0", "1", "-1", "MIN", "MAX", "DEF", "1e308", "1e-320", "ON", "AUTO", "BUS", "RTD", "TIME",
+  ",", "'RES'", "'", "(", "é", "(@101:310)", "MAX,(@101:310)", "MIN,(@101,201)", "1,2,3",
+  "1 V,(@999)",
+]
+
+fn one_spelling_of_each() -> List<Text> {
+  var commands = List<Command>(), spellings = List<Text>()
+  for spelling, command in by_spelling {
+    if commands.has(command) { continue }
+    commands.push(command)
+    spellings.push(spelling)
+  }
+
+  spellings
+}
+
+const all_headers: List<Text> = one_spelling_of_each()
+
+test "every command either works, or leaves one error and the settings as they were" {
+  var prepared = Script()
+  _ = prepared.ask(
+    "CONF:RES (@201);:CONF:FRES (@202);:CONF:TEMP (@301);:ROUT:SCAN (@101,201,202,301)"
+  )
+  _ = prepared.ask(each("INIT;*WAI", "TRIG:SOUR BUS;:INIT"))
+  for header in all_headers {
+    for parameters in odd_parameters {
+      var script = copy prepared
+      answer = script.ask("{header} {parameters}")
+      errors = script.meter.status.errors
+      if errors.is_empty() {
+        if not header.ends_with("?") { expect answer == "" }
+        continue
+      }
+
+      expect errors.size == 1 and answer == ""
+      expect script.meter.config == prepared.meter.config
+      expect script.meter.elements == prepared.meter.elements
+      expect script.meter.scan.buffer == prepared.meter.scan.buffer
+    }
+  }
+}
+
+data Step { header: u8, parameters: u8, pause_ms: u8 }
+
+test "any run of commands leaves a meter that a reset restores" (steps: List<Step>, noise: Text) {
+  var script = Script()
+  for step in steps {
+    header = all_headers[step.header % all_headers.size]
+    _ = script.ask("{header} {odd_parameters[step.parameters % odd_parameters.size]}")
+    _ = script.ask("{header};:{header} {noise}")
+    script.sleep(1ms * Int(step.pause_ms))
+  }
+
+  expect script.numbers("*RST;MEAS:VOLT?")[0].is_near(1.5624, 2e-4)
+}

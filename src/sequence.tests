@@ -1,0 +1,132 @@
+// Checks the rules of NOTES.md on whole scans, through the commands that a script would send.
+import ./helpers { Script }
+
+// `peak` is the signal with its hum, worked out by hand, or none if it isn't steady.
+table Wiring | number: Int | function: Str | peak: F64? {
+  reference  | 102         | "VOLT"        | 10.0001
+  bridge     | 104         | "VOLT"        | 0.0027
+  supply     | 106         | "VOLT"        | 251.5
+  divider    | 107         | "VOLT"        | 1.205
+  electrode  | 108         | "VOLT"        | 0.197
+  pulses     | 110         | "VOLT"        | none
+  resistor   | 203         | "RES"         | 1103.9
+  megohm     | 206         | "FRES"        | 1.0034e6
+  open       | 210         | "RES"         | 1e10
+}
+
+type Few = Int where 1 <= it <= 3
+type Choice = Int where 0 <= it <= 3
+data Input { wiring: Wiring, range: Choice, cycles: Choice, is_hurried: Bool }
+data Events { source: Choice, count: Few }
+
+data Request { inputs: List<Input>, arm: Events, trigger: Events, samples: Few }
+  where 1 <= inputs.size <= 4
+
+// Returns the channels, in the order of the scan list.
+fn Script.prepare(edit self, request: Request) -> List<Wiring> {
+  var wirings = List<Wiring>()
+  for Input { wiring, range, cycles, is_hurried } in request.inputs {
+    wirings.push_unique(wiring)
+    list = "(@{wiring.number})"
+    _ = @ask("CONF:{wiring.function} {["AUTO", "MIN", "AUTO", "1"][range]},{list}")
+    _ = @ask("{wiring.function}:NPLC {[0.02, 0.3, 1.0, 10.0][cycles]},{list}")
+    if is_hurried { _ = @ask("ROUT:CHAN:DEL 0,{list}") }
+  }
+
+  for (stage, events) in [("ARM", request.arm), ("TRIG", request.trigger)] {
+    _ = @ask(
+      "{stage}:SOUR {["IMM", "BUS", "TIM", "EXT"][events.source]};TIM 0.1;COUN {events.count}"
+    )
+  }
+
+  _ = @ask("ROUT:SCAN (@{wirings.map(wiring => "{wiring.number}").join(",")})")
+  _ = @ask("SAMP:COUN {request.samples};:FORM:ELEM ARM,TRIG,CHAN,SAMP,READ,RANG,TIME")
+  expect @errors() == []
+  wirings
+}
+
+data Row { place: List<F64>, channel: F64, value: F64, range: F64, time: F64 }
+
+// Polls, triggers and removes readings until the scan is complete.
+fn Script.collect(edit self, interval: Duration) -> List<Row> {
+  var rows = List<Row>()
+  _ = @ask("INIT")
+  loop {
+    @sleep(interval)
+    expect not @ask("ROUT:CLOS:STAT?").contains(",")
+    condition = @ask("STAT:OPER:COND?")
+    if @ask("DATA:POIN?") != "0" {
+      for fields in @numbers("DATA:REM?").chunks(7) {
+        rows.push(Row {
+          place: fields[..4],
+          channel: fields[2],
+          value: fields[4],
+          range: fields[5],
+          time: fields[6],
+        })
+      }
+    }
+
+    if condition == "256" { return rows }
+    if condition is "32" | "64" { _ = @ask("*TRG") }
+  }
+}
+
+test "a scan keeps every rule, however it's set up" (request: Request, pace: Choice) {
+  var script = Script()
+  wirings = script.prepare(request)
+  rows = script.collect([37ms, 100ms, 1s, 1m][pace])
+
+  var places = List<List<F64>>()
+  for arm in 1..=request.arm.count {
+    for trigger in 1..=request.trigger.count {
+      for wiring in wirings {
+        for sample in 1..=request.samples {
+          places.push([arm, trigger, wiring.number, sample].map(n => F64(n)))
+        }
+      }
+    }
+  }
+
+  expect rows.map(row => row.place) == places
+  for at in 1..rows.size { expect rows[at - 1].time < rows[at].time }
+
+  // Each reading was taken through its own channel's relay. The scan began at power-on.
+  for row in rows {
+    time = Duration.from_float_seconds(row.time) else panic("a bad time")
+    expect script.meter.relays.closed_channels(time).map(channel => F64(channel.number))
+      == [row.channel]
+  }
+
+  for wiring in wirings {
+    peak = wiring.peak else continue
+    own_rows = rows.filter(row => row.channel == F64(wiring.number))
+    for row in own_rows {
+      expect row.range == own_rows[0].range
+      expect (row.value == 9.9e37) == (peak > 1.2 * row.range)
+      expect row.value == 9.9e37 or row.value.abs() < 1.201 * row.range
+    }
+  }
+}
+
+test "no steady channel moves its range after the first sweep, even in a hurry" {
+  var script = Script()
+  _ = script.ask("CONF:RES (@201:208,210);:CONF:TEMP THER,(@309:310);:CONF:TEMP (@301:303,305)")
+  _ = script.ask("ROUT:SCAN (@101:108,201:208,210,301:303,305,309:310);CHAN:DEL 0")
+  for function in ["VOLT", "RES", "TEMP"] { _ = script.ask("{function}:NPLC {each(0.02, 1.0)}") }
+  expect script.ask("INIT;*WAI;*CLS;TRIG:COUN 30;:INIT;*WAI;STAT:OPER?") == "274"
+}
+
+test "an abort at any moment leaves the relays safe for the next scan" {
+  for tenths_of_ms in 0..100 {
+    var script = Script()
+    _ = script.ask("CONF:VOLT 10,(@101,102);:VOLT:NPLC MIN;:ROUT:CHAN:DEL 0;:INIT")
+    script.sleep(100us * tenths_of_ms)
+    log = script.ask("ABOR;ROUT:SCAN (@103);:INIT;*WAI;DIAG:REL:LOG?").split(',').list()
+    movements = log.chunks(3).map(fields => (fields[0].to_float() else panic("no time"), fields[2]))
+    for at, (time, direction) in movements {
+      expect direction == if at % 2 == 0 { "CLOSE" } else { "OPEN" }
+      if at > 0 and direction == "CLOSE" { expect time - movements[at - 1].0 > 0.00299 }
+    }
+  }
+}
