@@ -18,6 +18,7 @@ pub const options: listener.Options = listener.Options {
   read_timeout: 60s,
   shutdown_timeout: 4s,
   files_per_connection: 0,
+  memory_per_connection: 2 << 20,  // A full buffer, and one answer that holds all of it.
   limits: tasks.Limits { cpu: :per_slice(10s), memory: 8 << 20 },
 }
 

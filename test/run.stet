@@ -1,8 +1,13 @@
-// Tries the built server over real sockets. PROGRAM is its path, and PORT is a free port.
+// Tries the built server over real sockets, at its largest sizes. PROGRAM is its path, and PORT is
+// a free port.
 import exec
 import net
 import settings
 import unix
+
+const class_size = 50
+const buffer_size = 10_000
+const all_fields = "READ,UNIT,TIME,CHAN,RANG,ARM,TRIG,SAMP"
 
 fn main() {
   program = Env.get("PROGRAM") else panic("PROGRAM isn't set")
@@ -12,18 +17,49 @@ fn main() {
     else panic("the server didn't start")
   if Exec.stream(server, :output)?.next() is none { panic("the server didn't start") }
 
-  var clients = List<net.Conn>()
-  for _ in 0..100 { clients.push(net.connect("127.0.0.1", port)) }
-  for client in clients { client.add("SYST:VERS?\n".bytes) }
-  for client in clients {
-    if read_line(client) != "1999.0" { panic("wrong version") }
-  }
+  check_a_class_filling_its_buffers(port)
+  check_scripts_that_close_their_side(port)
 
   // On Windows, :term is a kill.
   stopped = exec.stop(server, :term, 10s)
   if stopped is not :exited(0) and Process.system() is not :windows {
     panic("the server didn't stop cleanly")
   }
+}
+
+fn check_a_class_filling_its_buffers(port: net.Port) {
+  var students = List<net.Conn>()
+  for _ in 0..class_size { students.push(net.connect("127.0.0.1", port)) }
+
+  started_at = Clock.monotonic()
+  for student in students {
+    student.add("VOLT:NPLC MIN;:SAMP:COUN {buffer_size};:FORM:ELEM {all_fields};:READ?\n".bytes)
+  }
+
+  for student in students {
+    answer = read_line(student)
+    if answer.count(",") + 1 != 8 * buffer_size { panic("a scan has the wrong number of fields") }
+    if not answer.ends_with(",{buffer_size}") { panic("a scan's last reading is wrong") }
+  }
+
+  if Clock.monotonic() - started_at < 400us * buffer_size { panic("the scans were too quick") }
+
+  // This answer is larger than a connection's memory limit, so it has to be sent in pieces.
+  students[0].add("{"FETC?;".repeat(40)}:SYST:ERR:COUN?\n".bytes)
+  fetches = read_line(students[0])
+  if fetches.count(";") != 40 or not fetches.ends_with(";0") { panic("a line of fetches failed") }
+}
+
+fn check_scripts_that_close_their_side(port: net.Port) {
+  piped = net.connect("127.0.0.1", port)
+  piped.add("MEAS:VOLT? (@101)\n".bytes)
+  _ = Net.shutdown(piped)
+  if not read_line(piped).starts_with("+1.56") { panic("a piped script got the wrong answer") }
+
+  departed = net.connect("127.0.0.1", port)
+  departed.add("TRIG:DEL 3600;:READ?\n".bytes)
+  _ = Net.shutdown(departed)
+  if departed.next() is not none { panic("the server answered an hour early") }
 }
 
 // Only one answer may be on its way.
