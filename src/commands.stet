@@ -74,7 +74,7 @@ fn act(edit meter: Meter, action: Action) -> Text? {
     :reset => meter.reset()
     :initiate => meter.initiate()
     :bus_trigger => meter.bus_trigger()
-    :abort => meter.abort()
+    :abort => meter.stop()
     :fetch => return fetch(edit meter)
     :reading_count => return "{meter.scan.buffer.size}"
     :initiate_and_fetch => {

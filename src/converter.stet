@@ -7,6 +7,7 @@ import ./waveforms { Summary, Window }
 
 const amplifier_lag = 200e-6  // Its time constant, in seconds.
 const wiring_farads = 1e-9
+const assumed_source_ohms = 10e3
 const lead_ohms = 0.8
 const test_volts = 1.0  // What the meter puts across a resistance, for the hum to compete with.
 const open_check_amps = 1e-8  // It drives a broken thermocouple off the scale.
@@ -53,7 +54,7 @@ pub fn settling_delay(setup: Setup) -> Duration {
   ohms = if setup.function.ladder() is :ohms {
     ranging.amount_of(ranging.ceiling(setup.ranger.range))
   } else {
-    10e3
+    assumed_source_ohms
   }
 
   wait = Duration.from_float_seconds(15.0 * time_constant(ohms)) else panic("a range is too high")

@@ -22,7 +22,7 @@ pub type Meter {
   pub readonly relays: Relays = Relays(),
   converter: Converter,
   run: Run? = none,
-  flags_completion: Bool = false,
+  flags_completion: Bool = false,  // Whether an *OPC is waiting for the scan to end.
 }
 
 pub fn Meter.new(mains: Mains, seed: Int) -> Meter { Meter { converter: Converter(mains, seed) } }
@@ -89,8 +89,8 @@ pub fn Meter.bus_trigger(edit self) {
   @advance(@now)
 }
 
-// Stops the scan, and keeps the readings that it had finished.
-pub fn Meter.abort(edit self) {
+// Ends the scan, complete or not, and keeps the readings that it had finished.
+pub fn Meter.stop(edit self) {
   if @run.take() is some(run) { @status.lower(run.phase.flag()) }
   @relays.release(@now)
   if replace(edit @flags_completion, false) { @status.raise(:operation_complete) }
@@ -114,7 +114,7 @@ pub fn Meter.clear_status(edit self) {
 // As IEEE 488.2 asks, this leaves the errors, the events and their masks alone.
 pub fn Meter.reset(edit self) {
   @flags_completion = false
-  @abort()
+  @stop()
   @status.clear_conditions()
   @config = Config {}
   @elements = readout.usual_elements

@@ -36,7 +36,7 @@ test "the status shows each phase as time passes" {
 test "an abort keeps the finished readings, and the scan doesn't count as complete" {
   var meter = started(Config { samples: 5 })
   meter.advance(60ms)
-  meter.abort()
+  meter.stop()
   meter.advance(1s)
   expect meter.times_ms() == [17, 37] and meter.status.register(:operation).condition == 0
   expect meter.relays.closed_channels(59ms) == [:cell] and meter.relays.closed_channels(60ms) == []

@@ -104,13 +104,13 @@ fn Meter.store_reading(edit self, window: Window) {
   if not @scan.record(measurement) {
     @status.raise(:buffer_overflow)
     @status.report(:buffer_overflow)
-    return @abort()
+    return @stop()
   }
 
   match @scan.next {
     none => {
       @status.raise(:scan_complete)
-      @abort()
+      @stop()
     }
     some(next) if next.sample > 0 => @hunt(must_settle: false, has_risen: false)
     some(next) if next.slot > 0 => @switch_channel()
