@@ -17,6 +17,12 @@ spec fn opens_before(earlier: Contact, later: Contact) -> Bool {
   earlier.opened_at is some(opened_at) and opened_at + 3ms <= later.closed_at
 }
 
+spec fn is_same_closing(now: Contact, before: Contact) -> Bool {
+  now.channel == before.channel
+    and now.closed_at == before.closed_at
+    and (before.opened_at is none or now.opened_at == before.opened_at)
+}
+
 // The latest contacts, oldest first. The last may still be on its way to closing.
 pub type Relays { pub readonly contacts: List<Contact> = [] }
   claim @contacts.size <= max_remembered
@@ -35,6 +41,12 @@ pub fn Relays.new() -> Relays { Relays {} }
 pub fn Relays.connect(edit self, channel: Channel, now: Duration) -> Duration {
   claim @contacts.last() == Contact { channel, closed_at: result }
 
+  // The relay before it isn't forgotten, so the rule on the gap really covers that one.
+  claim if (old @contacts).last() is some(previous) {
+    @contacts == old @contacts
+      or (@contacts.get(@contacts.size - 2) is some(kept) and is_same_closing(kept, previous))
+  }
+
   if @contacts.last() is some(last) and last.channel == channel and last.opened_at is none {
     return last.closed_at
   }
@@ -50,6 +62,8 @@ pub fn Relays.connect(edit self, channel: Channel, now: Duration) -> Duration {
 // Opens whichever relay is closed. One that's on its way can't be stopped, so it closes first.
 pub fn Relays.release(edit self, now: Duration) {
   claim every contact in @contacts { contact.opened_at is not none }
+  claim @contacts.size == old @contacts.size
+  claim every at, contact in @contacts { is_same_closing(contact, (old @contacts)[at]) }
 
   edit last = @contacts.last() else return
   if last.opened_at is none { last.opened_at = max(now, last.closed_at) }
