@@ -21,3 +21,25 @@
 5. The buffer never loses a reading behind my back, or hands me one twice when I remove them.
 6. A command that's refused changes no setting, and leaves an error for me to find.
 7. Nobody else's script can change my meter.
+
+## Other rules that a user would notice
+
+- A command that isn't understood (errors -100 to -199) drops the rest of its line. One that's
+  understood and refused doesn't. A line that's too long is dropped whole, with error -363.
+- The commands on one line happen at the same instant, apart from those that wait for the scan.
+  Nothing later on the connection runs during a wait, not even `ABORt`.
+- When the error queue is full, its last entry becomes -350.
+- `*TRG` while no layer is waiting for it is error -211, and isn't saved up.
+- A timer that runs out while the meter is busy fires as soon as it's free, and counts on from then.
+- After an abort or a full buffer, `FETCh?` and `READ?` return the readings that were taken. With an
+  empty buffer `FETCh?` is error -230, and `DATA:REMove?` with no count answers an empty line.
+- A command such as `VOLT:NPLC` refuses a listed channel that has another function. With no list, it
+  applies to the scan list's channels that have its function, and is refused if there are none.
+- `CONFigure` and `MEASure?` start from the channel's present range, if the new function has the
+  same ranges.
+- Within one reading, a range that has gone up doesn't come down again.
+- A hurried temperature reading is an overload if leftover charge takes it beyond the probe's span.
+- Measuring the resistance of a live voltage source is an overload.
+- The thermocouple's curve is a straight line of 41 µV a degree, against terminals at 23 °C.
+- The last relay stays closed between triggers, and opens when the scan ends.
+- A script that closes its sending side still gets answers that are due within ten minutes.
