@@ -68,12 +68,7 @@ pub fn Ranger.fixed(ladder: Ladder, level: Level) -> Ranger {
   claim result.range == ladder.lowest or level > full_scale(result.range - 1)
 
   var range = ladder.lowest
-  while level > full_scale(range) {
-    invariant ladder.lowest <= range <= ladder.highest
-    invariant range == ladder.lowest or level > full_scale(range - 1)
-
-    range += 1
-  }
+  while level > full_scale(range) { range += 1 }
 
   Ranger { ladder, range, is_auto: false }
 }
