@@ -1,0 +1,190 @@
+// Compares a script's readings with a plain model of the bench, which samples each signal every
+// millisecond. It shares only the wiring table and the probes' curves with the meter.
+import math { tau }
+import ./bench { Channel }
+import ./converter
+import ./helpers { Script }
+import ./probes { Probe }
+import ./ranging
+import ./setup { Function }
+import ./waveforms { Waveform, Window }
+
+const overload = 9.9e37
+
+fn value_at(wave: Waveform, time: Duration) -> F64 {
+  match wave {
+    :steady(value) => value
+    :sine(middle, amplitude, period) =>
+      middle + amplitude * (tau * time.float_seconds() / period.float_seconds()).sin()
+    :square(low, high, period) => if time.micros() % period.micros() < period.micros() / 2 {
+      high
+    } else {
+      low
+    }
+  }
+}
+
+fn volts_at(channel: Channel, time: Duration) -> F64 {
+  match channel.source {
+    :voltage(wave, _) => value_at(wave, time)
+    :probe(:thermocouple, wave) => Probe.thermocouple.signal(value_at(wave, time))
+    :probe(_, _) | :resistor(_) | :open => 0.0
+  }
+}
+
+fn ohms_at(channel: Channel, time: Duration) -> F64 {
+  match channel.source {
+    :voltage(_, ohms) => ohms
+    :resistor(wave) => value_at(wave, time)
+    :probe(:thermocouple, _) => 10.0
+    :probe(probe, wave) => probe.signal(value_at(wave, time))
+    :open => 1e10
+  }
+}
+
+table Input    | is_ohms: Bool {
+  volts        | false
+  thermocouple | false
+  two_wire     | true
+  four_wire    | true
+}
+
+fn input_at(channel: Channel, input: Input, time: Duration) -> F64 {
+  if input.is_ohms and channel.source is :voltage(_, _) { return 1e10 }
+  match input {
+    :volts => volts_at(channel, time)
+    :thermocouple => volts_at(channel, time) + 1e-8 * ohms_at(channel, time)
+    :two_wire => ohms_at(channel, time) + 0.8
+    :four_wire => ohms_at(channel, time)
+  }
+}
+
+// `hum` is an amplitude, and `peak` includes it.
+data Signal { mean: F64, hum: F64, peak: F64 }
+
+fn sampled(channel: Channel, input: Input, start: Duration, length: Duration) -> Signal {
+  samples = List.filled_by(length.ms(), ms => input_at(channel, input, start + 1ms * ms + 500us))
+  mean = samples.sum() / F64(samples.size)
+  hum = if input.is_ohms { mean * channel.hum } else { channel.hum }
+  largest = samples.map(sample => sample.abs()).max() else panic("no samples")
+  Signal { mean, hum, peak: largest + hum }
+}
+
+data Taken { value: F64, range: F64, start: Duration }
+
+// Takes a reading of a configured channel, once it has had a second to settle.
+fn Script.read_settled(edit self) -> Taken {
+  asked_at = @meter.now
+  [value, range, seconds] = @numbers("ROUT:CHAN:DEL 1;:FORM:ELEM READ,RANG,TIME;:READ?")
+    else panic("a reading has the wrong fields")
+  expect @errors() == []
+  Taken {
+    value,
+    range,
+    start: asked_at + (Duration.from_float_seconds(seconds) else panic("no time")),
+  }
+}
+
+// Those that change are read at several points of their period, for a short and a long time.
+fn moments(channel: Channel) -> List<(Duration, Int)> {
+  if channel is not :sine_wave | :pulses | :photocell { return [(0s, 1)] }
+  List.filled_by(12, i => (1300ms * i, 1)) + List.filled_by(8, i => (1300ms * i, 100))
+}
+
+test "a voltage or a resistance is an overload exactly when its peak is out of range" {
+  (function, input, ranges) = each(
+    ("VOLT", Input.volts, "0.1 1 10 100 1000 AUTO"),
+    ("RES", :two_wire, "1e2 1e3 1e4 1e5 1e6 1e7 1e8 AUTO"),
+    ("FRES", :four_wire, "1e2 1e3 1e4 1e5 1e6 1e7 1e8 AUTO"),
+  )
+  for channel in Channel.all {
+    for range in ranges.words() {
+      for (wait, cycles) in moments(channel) {
+        var script = Script()
+        script.sleep(wait)
+        _ = script.ask("CONF:{function} {range},(@{channel.number});:{function}:NPLC {cycles}")
+        taken = script.read_settled()
+        signal = sampled(channel, input, taken.start, 20ms * cycles)
+        if range != "AUTO" { expect taken.range == range.to_float() }
+        if signal.peak > 1.2 * taken.range {
+          expect taken.value == overload
+          if range == "AUTO" { expect taken.range == 1e8 }
+        } else {
+          expect taken.value.is_near(signal.mean, 2e-5 * taken.range + 3e-4 * signal.hum)
+        }
+      }
+    }
+  }
+}
+
+test "a temperature is an overload exactly when the signal is out of range or beyond the span" {
+  (probe, input, coldest, hottest, highest_range) = each(
+    (Probe.thermocouple, Input.thermocouple, -50.0, 1200.0, 0.1),
+    (:rtd, :four_wire, -200.0, 850.0, 1e8),
+    (:thermistor, :two_wire, -40.0, 125.0, 1e8),
+  )
+  expect (probe.coldest, probe.hottest) == (coldest, hottest)
+  for channel in Channel.all {
+    for (wait, cycles) in moments(channel) {
+      var script = Script()
+      script.sleep(wait)
+      _ = script.ask("CONF:TEMP {probe.keyword},(@{channel.number});:TEMP:NPLC {cycles}")
+      taken = script.read_settled()
+      signal = sampled(channel, input, taken.start, 20ms * cycles)
+      if signal.peak <= 1.2 * highest_range and probe.celsius(signal.mean) is some(celsius) {
+        expect taken.value.is_near(celsius, 0.05)
+      } else {
+        expect taken.value == overload
+      }
+    }
+  }
+}
+
+test "the peak that decides an overload is the largest swing either way, and the hum" (
+  start_ms: u16,
+  extra_ms: u8,
+) {
+  (function, input) = each(
+    (Function.voltage, Input.volts),
+    (:resistance, :two_wire),
+    (:four_wire, :four_wire),
+    (:temperature(:thermocouple), :thermocouple),
+    (:temperature(:rtd), :four_wire),
+    (:temperature(:thermistor), :two_wire),
+  )
+  window = Window { start: 1ms * Int(start_ms), length: 1ms * (1 + Int(extra_ms)) }
+  for channel in Channel.all {
+    peak = sampled(channel, input, window.start, window.length).peak
+
+    // The samples miss half a millisecond at each end, in which the sine generator moves 1.6 mV.
+    missed = if channel is :sine_wave { 1.6e-3 } else if channel is :photocell { 2.7 } else { 0.0 }
+    found = ranging.amount_of(converter.level(channel, function, window))
+    expect found.is_near(peak, missed + 1e-6 + 1e-6 * peak)
+  }
+}
+
+test "a swing below the range is an overload, though the wave starts within it" {
+  var script = Script()
+  script.sleep(4900ms)
+  expect script.numbers("CONF:VOLT 1,(@109);:VOLT:NPLC 100;:READ?")[0] == overload
+}
+
+// Half a cycle of a sine wave averages up to 2/π of its amplitude, so over all phases the readings
+// deviate by 0.45 of it. The noise is under a tenth of the hum on these channels.
+test "every function picks up hum over half a line cycle, and not over a whole one" {
+  (function, choice, channel, amplitude) = each(
+    ("VOLT", "10", 103, 0.05),
+    ("RES", "1e8", 208, 0.05 * 46.6e6),
+    ("FRES", "1e7", 207, 0.02 * 10.04e6),
+    ("TEMP", "TC", 303, 1e-4 / 41e-6),
+    ("TEMP", "RTD", 308, 3e-4 * 168.48 / 0.37),  // In ohms, over the ohms for each degree.
+    ("TEMP", "THER", 309, 1e-3 / 0.0382),        // Its resistance falls by 3.82% a degree.
+  )
+  (cycles, share) = each((0.5, 0.45), (1.0, 0.0))
+  var script = Script()
+  _ = script.ask("CONF:{function} {choice},(@{channel});:{function}:NPLC {cycles};:FORM:ELEM READ")
+  readings = script.numbers("ROUT:CHAN:DEL 1;:TRIG:SOUR TIM;TIM 2.001;COUN 100;:READ?")
+  mean = readings.sum() / 100.0
+  deviation = (readings.sum(reading => (reading - mean).powi(2)) / 100.0).sqrt()
+  expect (deviation / amplitude).is_near(share, 0.1)
+}
