@@ -100,3 +100,26 @@ test "a refused command changes no channel, even those listed before the bad one
   )
   expect script.errors().size == 1 and script.meter.config == before
 }
+
+test "no setting but a fixed range moves a range that has been found" {
+  (configure, change) = each(
+    ("TEMP RTD,(@306)", "TEMP:TRAN RTD"),
+    ("TEMP THER,(@309)", "TEMP:TRAN THER"),
+    ("TEMP RTD,(@306)", "TEMP:TRAN THER"),
+    ("TEMP RTD,(@306)", "FUNC 'TEMP'"),
+    ("TEMP RTD,(@306)", "CONF:TEMP RTD"),
+    ("TEMP RTD,(@306)", "FUNC 'FRES'"),
+    ("RES (@204)", "FUNC 'FRES'"),
+    ("RES (@204)", "CONF:RES AUTO"),
+    ("VOLT (@101)", "FUNC 'VOLT'"),
+    ("VOLT (@101)", "VOLT:RANG AUTO;RANG DEF"),
+    ("VOLT (@101)", "VOLT:RANG:AUTO OFF;AUTO ON"),
+    ("VOLT (@101)", "VOLT:NPLC 2;APER 0.1"),
+    ("VOLT (@101)", "ROUT:CHAN:DEL 0;DEL:AUTO ON"),
+    ("VOLT (@101)", "ROUT:SCAN (@101);:SAMP:COUN 1;:ABOR"),
+  )
+  var script = Script()
+  range = script.ask("CONF:{configure};:FORM:ELEM RANG;:READ?")
+  expect script.ask("*CLS;{change};:READ?;:STAT:OPER?") == "{range};274"  // It didn't range.
+  expect script.errors() == []
+}

@@ -92,3 +92,24 @@ test "a script can ask what's wired to a channel" {
   expect script.ask("ROUT:CHAN:LAB?;LAB? (@210,305)")
     == `"alkaline cell";"nothing","broken thermocouple"`
 }
+
+test "a second INIT is refused, and loses no reading" {
+  var script = Script()
+  _ = script.ask("TRIG:SOUR BUS;COUN 2;:INIT;*TRG")
+  script.sleep(200ms)
+  expect script.ask("INIT;:DATA:POIN?") == "1"
+  expect script.errors() == [-213]
+}
+
+test "an abort or a reset opens the relay, whatever the scan is doing" {
+  command = each("ABOR", "*RST")
+  for ms in 0..100 {
+    var script = Script()
+    _ = script.ask("ROUT:SCAN (@101,102);:TRIG:SOUR BUS;COUN 2;:INIT;*TRG")
+    script.sleep(1ms * ms)
+    expect script.ask("{command};:ROUT:CLOS:STAT?") == "(@)"
+    script.sleep(3ms)
+    expect script.ask("ROUT:CLOS:STAT?;:STAT:OPER:COND?") == "(@);0"
+    expect script.ask("DIAG:REL:LOG?").ends_with("OPEN")
+  }
+}

@@ -56,3 +56,36 @@ test "any run of commands leaves a meter that a reset restores" (steps: List<Ste
 
   expect script.numbers("*RST;MEAS:VOLT?")[0].is_near(1.5624, 2e-4)
 }
+
+// What a script can find out about the scan, now and as it goes on, apart from its errors.
+fn Script.observe(edit self) -> List<Text> {
+  List.filled_by(3, _ => {
+    seen = @ask("DATA:POIN?;REM?;:STAT:OPER:COND?;EVEN?;:STAT:QUES:COND?;:DIAG:REL:LOG?;*TRG")
+    @sleep(1s)
+    seen
+  })
+}
+
+test "a scan and its readings carry on as if a refused command had never been sent" {
+  (start, pause) = each(
+    ("INIT", 1s),                      // It's complete.
+    ("INIT", 70ms),                    // It's in the middle of its third reading.
+    ("TRIG:SOUR BUS;:INIT;*TRG", 1s),  // It's waiting for its second trigger.
+    ("ARM:SOUR BUS;:INIT;*TRG", 1s),   // It's waiting for its second arm.
+    ("ARM:SOUR BUS;:INIT;*TRG;*TRG", 5ms),
+  )
+  var prepared = Script()
+  _ = prepared.ask("CONF:VOLT 10,(@101,106);:ARM:COUN 2;:TRIG:COUN 2;:{start};*CLS")
+  prepared.sleep(pause)
+  for header in all_headers {
+    for parameters in odd_parameters {
+      var script = copy prepared, untouched = copy prepared
+      _ = script.ask("{header} {parameters}")
+      if script.errors() == [] { continue }
+
+      // A wait is only refused once the scan has got as far as it can.
+      untouched.meter.advance(script.meter.now)
+      expect script.observe() == untouched.observe()
+    }
+  }
+}

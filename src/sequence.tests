@@ -130,3 +130,45 @@ test "an abort at any moment leaves the relays safe for the next scan" {
     }
   }
 }
+
+// The ranges that each reading passes through, seen every millisecond, from the one it starts on.
+fn Script.watch_ranges(edit self) -> List<List<F64>> {
+  var paths: List<List<F64>> = [@numbers("VOLT:RANG?")]
+  _ = @ask("INIT")
+  while @meter.is_scanning() {
+    if @meter.scan.buffer.size == paths.size {
+      paths.push([paths[paths.size - 1].last() else panic("no range")])
+    }
+
+    paths[paths.size - 1].extend(@numbers("VOLT:RANG?"))
+    @sleep(1ms)
+  }
+
+  for edit path in paths { path.dedup() }
+  paths
+}
+
+test "a range that has gone up stays up for that reading, though the pulse has ended" {
+  var script = Script()
+  script.sleep(1s)
+  _ = script.ask("ROUT:SCAN (@110);CHAN:DEL 0;:READ?;:SAMP:COUN 2")
+
+  // The relay closes 2 ms before the pulse falls from 8 V to 50 mV.
+  script.sleep(2995ms - script.meter.now)
+  expect script.watch_ranges() == [[0.1, 1.0], [1.0, 0.1]]
+}
+
+test "within a reading, a changing signal's range never comes down after going up" {
+  (channel, edge) = each((110, 3s), (110, 4s), (109, 5s))
+  cycles = each(0.05, 1.0)
+  for lead_ms in 0..40 {
+    var script = Script()
+    _ = script.ask("ROUT:SCAN (@{channel});:VOLT:NPLC {cycles};RANG MIN;RANG:AUTO ON;:SAMP:COUN 3")
+    script.sleep(edge - 1ms * lead_ms - script.meter.now)
+    for path in script.watch_ranges() {
+      for at in 2..path.size {
+        expect path[at - 1] < path[at - 2] or path[at - 1] < path[at]
+      }
+    }
+  }
+}
