@@ -18,7 +18,7 @@ pub fn run_line<E>(edit meter: Meter, line: Str, output: fn(Duration, Str) fails
   var has_answered = false
   for statement in syntax.statements(line) {
     answer = run(edit meter, statement) catch fault {
-      meter.status.report(fault)
+      meter.report(fault)
       if fault.is_command_error() { break }
       none
     }
@@ -65,11 +65,11 @@ fn act(edit meter: Meter, action: Action) -> Text? {
     :self_test => return "0"
     :version => return "1999.0"
     :clear_status => meter.clear_status()
-    :preset_status => meter.status.preset()
+    :preset_status => meter.preset_status()
     :status_byte => return "{meter.status.byte()}"
-    :events(group) => return "{meter.status.take_events(group)}"
+    :events(group) => return "{meter.take_events(group)}"
     :condition(group) => return "{meter.status.register(group).condition}"
-    :next_error => return error_text(meter.status.next_error())
+    :next_error => return error_text(meter.next_error())
     :error_count => return "{meter.status.errors.size}"
     :reset => meter.reset()
     :initiate => meter.initiate()

@@ -13,8 +13,8 @@ const max_wait = 1h
 
 pub fn set(edit meter: Meter, control: Control, parameters: [Text]) {
   match control {
-    :enable(group) => meter.status.set_enable(group, mask(parameters, group.max_enable))
-    :service_enable => meter.status.set_service_enable(mask(parameters, 255))
+    :enable(group) => meter.set_enable(group, mask(parameters, group.max_enable))
+    :service_enable => meter.set_service_enable(mask(parameters, 255))
     :elements => meter.elements = readout.parse_elements(parameters)
     :scan_list => {
       channels = channel_lists.parse(values.only(parameters))

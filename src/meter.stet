@@ -1,5 +1,5 @@
 // One whole instrument. It has no clock, and does the work that's due when it's told the time.
-part sequence
+part sequence, rules
 
 import ./bench { Channel }
 import ./config { Config }
@@ -7,15 +7,15 @@ import ./converter { Converter }
 import ./faults { Fault }
 import ./readout { Element }
 import ./relays { Relays }
-import ./scan { Measurement, Place, Reading, Scan }
+import ./scan { Measurement, Place, Plan, Reading, Scan }
 import ./setup { Mains }
-import ./status { Flag, Status }
+import ./status { Flag, Group, Status }
 import ./triggers { Stage }
 import ./waveforms { Window }
 
 pub type Meter {
-  pub status: Status = Status(),
   pub elements: List<Element> = readout.usual_elements,
+  pub readonly status: Status = Status(),
   pub readonly now: Duration = 0s,  // The time since power-on.
   pub readonly config: Config = Config {},
   pub readonly scan: Scan = Scan(Config {}.plan()),  // The running scan, or else the latest.
@@ -24,6 +24,19 @@ pub type Meter {
   run: Run? = none,
   flags_completion: Bool = false,  // Whether an *OPC is waiting for the scan to end.
 }
+  // "Scan complete" shows exactly when the latest scan has taken all of its readings.
+  claim shows_complete(@status.register(:operation).condition) == (@scan.next is none)
+  claim every method except [running] {
+    shows_complete(old @status.register(:operation).events)
+      or not shows_complete(@status.register(:operation).events)
+      or @scan.next is none
+  }
+
+  // A scan follows the settings that it was started with.
+  claim if @run is not none { is_plan_for(@scan.plan, @config) }
+  claim every method except [initiate, run_scan, reset, running] {
+    @scan.plan == old @scan.plan and (old @scan.next is not none or @scan.next is none)
+  }
 
 pub fn Meter.new(mains: Mains, seed: Int) -> Meter { Meter { converter: Converter(mains, seed) } }
 
@@ -63,6 +76,9 @@ pub fn Meter.configure(edit self, change: pure fn(edit Config) fails Fault) {
 
 // Starts a scan, with an empty buffer.
 pub fn Meter.initiate(edit self) {
+  claim fails == (old @run is not none)
+  claim if succeeds { is_plan_for(@scan.plan, old @config) }
+
   if @is_scanning() { fail Fault.init_ignored }
   @scan = Scan(@config.plan())
   @converter.discharge()
@@ -74,6 +90,8 @@ pub fn Meter.initiate(edit self) {
 
 // Runs a whole scan, or doesn't start one if it would need *TRG.
 pub fn Meter.run_scan(edit self) {
+  claim if succeeds { is_plan_for(@scan.plan, old @config) }
+
   for stage in Stage.all {
     if @config.layer(stage).source is :bus { fail stage.deadlock }
   }
@@ -110,6 +128,19 @@ pub fn Meter.clear_status(edit self) {
   @flags_completion = false
   @status.clear()
 }
+
+// Scripts change the status only through these, so none can fake or hide a condition.
+pub fn Meter.report(edit self, fault: Fault) { @status.report(fault) }
+
+pub fn Meter.next_error(edit self) -> Fault? { @status.next_error() }
+
+pub fn Meter.take_events(edit self, group: Group) -> u16 { @status.take_events(group) }
+
+pub fn Meter.set_enable(edit self, group: Group, mask: u16) { @status.set_enable(group, mask) }
+
+pub fn Meter.set_service_enable(edit self, mask: u16) { @status.set_service_enable(mask) }
+
+pub fn Meter.preset_status(edit self) { @status.preset() }
 
 // As IEEE 488.2 asks, this leaves the errors, the events and their masks alone.
 pub fn Meter.reset(edit self) {

@@ -20,7 +20,7 @@ pub data Place { arm: Size = 0, trigger: Size = 0, slot: Size = 0, sample: Size 
 pub data Measurement { value: Value, function: Function, range: Range, time: Duration }
 pub data Reading { place: Place, channel: Channel, measurement: Measurement }
 
-spec fn is_requested(plan: Plan, place: Place) -> Bool {
+pub spec fn is_requested(plan: Plan, place: Place) -> Bool {
   place.arm < plan.arms
     and place.trigger < plan.triggers
     and place.slot < plan.channels.size
@@ -52,7 +52,7 @@ pub type Scan {
   }
 
 // How many readings the script has had for a place, or can still fetch.
-spec fn Scan.readings_at(self, place: Place) -> Int {
+pub spec fn Scan.readings_at(self, place: Place) -> Int {
   @removed.count(reading => reading.place == place)
     + @buffer.count(reading => reading.place == place)
 }

@@ -35,7 +35,7 @@ pub fn handle_connection(edit connection: listener.Connection, mains: Mains) {
     line = connection.read_line(max_line_size) catch :too_long {
       connection.skip_line()
       meter.advance(pacer.now())
-      meter.status.report(:input_overrun)
+      meter.report(:input_overrun)
       continue
     }
 
