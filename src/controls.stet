@@ -15,7 +15,7 @@ pub fn set(edit meter: Meter, control: Control, parameters: [Text]) {
   match control {
     :enable(group) => meter.set_enable(group, mask(parameters, group.max_enable))
     :service_enable => meter.set_service_enable(mask(parameters, 255))
-    :elements => meter.elements = readout.parse_elements(parameters)
+    :elements => meter.set_elements(readout.parse_elements(parameters))
     :scan_list => {
       channels = channel_lists.parse(values.only(parameters))
       meter.configure(config => config.scan_list = channels)

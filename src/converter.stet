@@ -2,7 +2,7 @@
 import random
 import ./bench { Channel }
 import ./ranging { Level, Range }
-import ./setup { Function, Mains, Setup }
+import ./setup { Delay, Function, Mains, Setup }
 import ./waveforms { Summary, Window }
 
 const amplifier_lag = 200e-6  // Its time constant, in seconds.
@@ -49,7 +49,7 @@ fn time_constant(source_ohms: F64) -> F64 { amplifier_lag + source_ohms * wiring
 
 // The automatic delay lets a step die away to under a millionth. The meter can't know a voltage
 // source's resistance, so it assumes a low one.
-pub fn settling_delay(setup: Setup) -> Duration {
+pub fn settling_delay(setup: Setup) -> Delay {
   if setup.delay is some(delay) { return delay }
   ohms = if setup.function.ladder() is :ohms {
     ranging.amount_of(ranging.ceiling(setup.ranger.range))

@@ -4,8 +4,13 @@ import cli
 import net
 import tasks
 import server/listener
+import ./meter { Meter }
+import ./scan { Scan }
 import ./setup { Mains }
 import ./talk
+
+// So the claims on `store_reading` cover every reading.
+claim never uses Scan.record except [Meter.store_reading]
 
 data Options is cli.Cli {
   listen: net.Address,  // where scripts connect

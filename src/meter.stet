@@ -14,7 +14,7 @@ import ./triggers { Stage }
 import ./waveforms { Window }
 
 pub type Meter {
-  pub elements: List<Element> = readout.usual_elements,
+  pub readonly elements: List<Element> = readout.usual_elements,
   pub readonly status: Status = Status(),
   pub readonly now: Duration = 0s,  // The time since power-on.
   pub readonly config: Config = Config {},
@@ -38,6 +38,16 @@ pub type Meter {
     @scan.plan == old @scan.plan and (old @scan.next is not none or @scan.next is none)
   }
 
+  // Each phase has the relay that it needs, and between scans no relay is closed.
+  claim if @run is some(run) { @is_ready_for(run.phase, run.due) }
+  claim every contact in @relays.contacts {
+    if contact.opened_at is some(opened_at) {
+      opened_at <= max(@now, contact.closed_at)
+    } else {
+      @run is not none
+    }
+  }
+
 pub fn Meter.new(mains: Mains, seed: Int) -> Meter { Meter { converter: Converter(mains, seed) } }
 
 pub fn Meter.mains(self) -> Mains { @converter.mains }
@@ -56,6 +66,8 @@ pub fn Meter.advance(edit self, time: Duration) {
 
 // Runs ahead to the end of the scan. The caller has to let real time catch up with `now`.
 pub fn Meter.finish(edit self) {
+  claim succeeds == (@run is none)
+
   while @run?.due is some(due) { @advance(due) }
 
   // The script can't send *TRG while it waits.
@@ -74,6 +86,8 @@ pub fn Meter.configure(edit self, change: pure fn(edit Config) fails Fault) {
   @config = config
 }
 
+pub fn Meter.set_elements(edit self, take elements: List<Element>) { @elements = elements }
+
 // Starts a scan, with an empty buffer.
 pub fn Meter.initiate(edit self) {
   claim fails == (old @run is not none)
@@ -83,7 +97,7 @@ pub fn Meter.initiate(edit self) {
   @scan = Scan(@config.plan())
   @converter.discharge()
   @status.clear_conditions()
-  @run = Run { started_at: @now }
+  @run = Run { started_at: @now, due: @now }
   @await_event(:arm)
   @advance(@now)
 }
@@ -109,6 +123,8 @@ pub fn Meter.bus_trigger(edit self) {
 
 // Ends the scan, complete or not, and keeps the readings that it had finished.
 pub fn Meter.stop(edit self) {
+  claim @run is none
+
   if @run.take() is some(run) { @status.lower(run.phase.flag()) }
   @relays.release(@now)
   if replace(edit @flags_completion, false) { @status.raise(:operation_complete) }
@@ -144,6 +160,8 @@ pub fn Meter.preset_status(edit self) { @status.preset() }
 
 // As IEEE 488.2 asks, this leaves the errors, the events and their masks alone.
 pub fn Meter.reset(edit self) {
+  claim @run is none
+
   @flags_completion = false
   @stop()
   @status.clear_conditions()

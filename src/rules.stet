@@ -16,3 +16,45 @@ pub proof fn complete_means_each_reading_once(meter: Meter, place: Place) {
   claim meter.scan.readings_at(place)
     == if scan.is_requested(meter.scan.plan, place) { 1 } else { 0 }
 }
+
+// Whether the relay of the next reading's channel closes by `time`, and hasn't been told to open.
+spec fn Meter.is_connected_by(self, time: Duration) -> Bool {
+  @scan.next is some(place)
+    and @relays.contacts.last() is some(contact)
+    and @scan.plan.channels.get(place.slot) == contact.channel
+    and contact.closed_at <= time
+    and contact.opened_at is none
+}
+
+// Whether the meter may be in a phase that ends at `due`.
+spec fn Meter.is_ready_for(self, phase: Phase, due: Duration?) -> Bool {
+  end = due
+    else return @scan.next is not none
+      and phase is :waiting(stage)
+      and @config.layer(stage).source is :bus
+
+  @now <= end and match phase {
+    :waiting(_) | :delaying(_) => @scan.next is not none
+    :switching | :ranging(_) => @is_connected_by(end)
+    :settling(window) => @is_connected_by(window.start) and end == window.start
+    :converting(window) => @is_connected_by(window.start) and end == window.end()
+    :storing => if @scan.next is some(next) and next.sample > 0 {
+      @is_connected_by(end)
+    } else {
+      true
+    }
+  }
+}
+
+// `Relays` has the claim that no other was closed then.
+spec fn was_closed_during(relays: Relays, channel: Channel, window: Window) -> Bool {
+  relays.contacts.last() is some(contact) and contact.channel == channel and every time: Duration {
+    if window.start <= time <= window.end() { contact.is_closed(time) }
+  }
+}
+
+// Once a scan has ended, however it did, no relay is closed until another starts.
+pub proof fn idle_meter_has_no_closed_relay(meter: Meter, time: Duration) {
+  require not meter.is_scanning() and time >= meter.now
+  claim every contact in meter.relays.contacts { not contact.is_closed(time) }
+}

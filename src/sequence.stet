@@ -12,13 +12,14 @@ type Phase =
   | ranging(has_risen: Bool)
   | settling(Window)
   | converting(Window)
+  | storing  // It takes no time, so a script never sees it.
 
 fn Phase.flag(self) -> Flag {
   match self {
     :waiting(stage) => stage.waiting
     :delaying(_) | :switching | :settling(_) => :settling
     :ranging(_) => :ranging
-    :converting(_) => :measuring
+    :converting(_) | :storing => :measuring
   }
 }
 
@@ -36,6 +37,8 @@ fn Meter.place(self) -> Place { @scan.next else panic("the running scan is compl
 fn Meter.channel(self) -> Channel { @scan.plan.channels[@place().slot] }
 
 fn Meter.enter(edit self, phase: Phase, due: Duration?) {
+  proved require @is_ready_for(phase, due)
+
   @status.lower(@running().phase.flag())
   @status.raise(phase.flag())
   edit run = @running()
@@ -45,6 +48,8 @@ fn Meter.enter(edit self, phase: Phase, due: Duration?) {
 
 // Begins the next phase, now that the current one has ended.
 fn Meter.step(edit self) {
+  proved require @run is some(run) and (run.due is none or run.due == @now)
+
   match @running().phase {
     :waiting(stage) => @accept_event(stage)
     :delaying(:arm) => @await_event(:trigger)
@@ -53,10 +58,13 @@ fn Meter.step(edit self) {
     :ranging(has_risen) => @hunt(must_settle: true, has_risen)
     :settling(window) => @enter(:converting(window), window.end())
     :converting(window) => @store_reading(window)
+    :storing => @begin_next_reading()
   }
 }
 
 fn Meter.await_event(edit self, stage: Stage) {
+  proved require @scan.next is not none
+
   layer = @config.layer(stage)
   if layer.source is :immediate { return @accept_event(stage) }
   previous = @running().last_events[Int(stage)]
@@ -65,6 +73,8 @@ fn Meter.await_event(edit self, stage: Stage) {
 }
 
 fn Meter.accept_event(edit self, stage: Stage) {
+  proved require @scan.next is not none
+
   now = @now
 
   // Each arm starts the trigger layer's timer afresh.
@@ -75,6 +85,8 @@ fn Meter.accept_event(edit self, stage: Stage) {
 }
 
 fn Meter.switch_channel(edit self) {
+  proved require @run?.phase is some(:delaying(_) | :storing)
+
   closed_at = @relays.connect(@channel(), @now)
   @enter(:switching, max(@now, closed_at))
 }
@@ -82,6 +94,8 @@ fn Meter.switch_channel(edit self) {
 // Either changes the range by one step, or goes on to a conversion. The level is that of the very
 // window that would be converted, so a signal can't outgrow its range in between.
 fn Meter.hunt(edit self, must_settle: Bool, has_risen: Bool) {
+  proved require @is_connected_by(@now)
+
   channel = @channel()
   setup = @config.setup(channel)
   delay = if must_settle { converter.settling_delay(setup) } else { 0s }
@@ -94,6 +108,18 @@ fn Meter.hunt(edit self, must_settle: Bool, has_risen: Bool) {
 }
 
 fn Meter.store_reading(edit self, window: Window) {
+  proved require @run?.phase == :converting(window) and @now == window.end()
+
+  // A reading is what the converter made of its own channel, whose relay was closed throughout.
+  claim if @scan.buffer.get(old @scan.buffer.size) is some(reading) {
+    was_closed_during(old @relays, reading.channel, window)
+      and any Converter.convert(_, channel, _, _, averaged) returned value {
+        channel == reading.channel
+          and averaged == window
+          and identical(value, reading.measurement.value)
+      }
+  }
+
   contact = @relays.contacts.last() else panic("no relay has closed")
   setup = @config.setup(contact.channel)
   value = @converter.convert(contact.channel, setup, contact.closed_at, window)
@@ -101,17 +127,21 @@ fn Meter.store_reading(edit self, window: Window) {
 
   time = window.start - @running().started_at
   measurement = Measurement { value, function: setup.function, range: setup.ranger.range, time }
+  @running().phase = :storing
   if not @scan.record(measurement) {
     @status.raise(:buffer_overflow)
     @status.report(:buffer_overflow)
     return @stop()
   }
 
+  if @scan.next is none { @status.raise(:scan_complete) }
+}
+
+fn Meter.begin_next_reading(edit self) {
+  proved require @run is some(run) and run.phase is :storing and run.due == @now
+
   match @scan.next {
-    none => {
-      @status.raise(:scan_complete)
-      @stop()
-    }
+    none => @stop()
     some(next) if next.sample > 0 => @hunt(must_settle: false, has_risen: false)
     some(next) if next.slot > 0 => @switch_channel()
     some(next) => @await_event(if next.trigger > 0 { :trigger } else { :arm })

@@ -117,13 +117,15 @@ test "no steady channel moves its range after the first sweep, even in a hurry" 
   expect script.ask("INIT;*WAI;*CLS;TRIG:COUN 30;:INIT;*WAI;STAT:OPER?") == "274"
 }
 
-test "an abort at any moment leaves the relays safe for the next scan" {
+test "an abort or a reset at any moment leaves the relays safe for the next scan" {
+  command = each("ABOR", "*RST")
   for tenths_of_ms in 0..100 {
     var script = Script()
     _ = script.ask("CONF:VOLT 10,(@101,102);:VOLT:NPLC MIN;:ROUT:CHAN:DEL 0;:INIT")
     script.sleep(100us * tenths_of_ms)
-    log = script.ask("ABOR;ROUT:SCAN (@103);:INIT;*WAI;DIAG:REL:LOG?").split(',').list()
+    log = script.ask("{command};ROUT:SCAN (@103);:INIT;*WAI;DIAG:REL:LOG?").split(',').list()
     movements = log.chunks(3).map(fields => (fields[0].to_float() else panic("no time"), fields[2]))
+    expect movements.size >= 4  // The scan that was cut short is still in the log.
     for at, (time, direction) in movements {
       expect direction == if at % 2 == 0 { "CLOSE" } else { "OPEN" }
       if at > 0 and direction == "CLOSE" { expect time - movements[at - 1].0 > 0.00299 }

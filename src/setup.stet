@@ -34,11 +34,13 @@ pub table Function.family(self) -> Family {
 
 pub const usual_cycles = 1.0
 
+pub type Delay = Duration where it >= 0s
+
 pub data Setup {
   function: Function,
   ranger: Ranger,
   cycles: F64 = usual_cycles,  // How many power line cycles a reading averages over.
-  delay: Duration? = none,     // How long to wait for settling, or none to let the meter choose.
+  delay: Delay? = none,        // How long to wait for settling, or none to let the meter choose.
 }
 
 pub fn Setup.new(function: Function) -> Setup {

@@ -3,6 +3,7 @@
 import ./bench
 import ./faults { Fault }
 import ./scan { Count }
+import ./setup { Delay }
 import ./status { Flag }
 
 pub table Stage | pattern: Str | waiting: Flag        | deadlock: Fault {
@@ -23,7 +24,7 @@ pub data Layer {
   source: Source = :immediate,
   count: Count = 1,
   interval: Duration = usual_interval,
-  delay: Duration = 0s,
+  delay: Delay = 0s,
 }
 
 // When a layer that starts to wait at `now` gets its event, or none if only *TRG can give it one.
