@@ -4,7 +4,7 @@ import ./channel_lists
 import ./controls
 import ./faults { Fault }
 import ./headers { Action }
-import ./meter { Meter }
+import ./meter { Meter, carries_on, has_same_settings }
 import ./readout
 import ./scan
 import ./syntax { Statement }
@@ -15,6 +15,9 @@ import ./values
 // query that's refused gets no answer, and a command that isn't understood drops the rest of its
 // line.
 pub fn run_line<E>(edit meter: Meter, line: Str, output: fn(Duration, Str) fails E) fails E {
+  // A refusal is reported.
+  claim after run(_, _) failed fault { Meter.report(_, fault) called }
+
   var has_answered = false
   for statement in syntax.statements(line) {
     answer = run(edit meter, statement) catch fault {
@@ -31,7 +34,26 @@ pub fn run_line<E>(edit meter: Meter, line: Str, output: fn(Duration, Str) fails
   if has_answered { output(meter.now, "\n") }
 }
 
+spec fn waits_for_scan(statement: Statement) -> Bool {
+  headers.find(statement.header) is some(:act(:fetch | :wait | :ask_completion))
+}
+
+spec fn asks_to_drop_readings(statement: Statement) -> Bool {
+  headers.find(statement.header)
+    is some(:act(:initiate | :initiate_and_fetch | :reset) | :measure(_) | :remove_readings)
+}
+
 fn run(edit meter: Meter, statement: Statement) -> Text? {
+  claim if not asks_to_drop_readings(statement) { carries_on(meter.scan, old meter.scan) }
+
+  // A refused command changes nothing, except that a scan goes on while a command waits for it.
+  claim if fails and not waits_for_scan(statement) { identical(meter, old meter) }
+  claim if fails {
+    has_same_settings(meter.config, old meter.config)
+      and meter.has_same_options(old meter)
+      and carries_on(meter.scan, old meter.scan)
+  }
+
   command = headers.find(statement.header) else fail Fault.undefined_header
   parameters = statement.parameters
   match command {

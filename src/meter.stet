@@ -8,7 +8,7 @@ import ./faults { Fault }
 import ./readout { Element }
 import ./relays { Relays }
 import ./scan { Measurement, Place, Plan, Reading, Scan }
-import ./setup { Mains }
+import ./setup { Mains, Setup }
 import ./status { Flag, Group, Status }
 import ./triggers { Stage }
 import ./waveforms { Window }
@@ -34,8 +34,16 @@ pub type Meter {
 
   // A scan follows the settings that it was started with.
   claim if @run is not none { is_plan_for(@scan.plan, @config) }
-  claim every method except [initiate, run_scan, reset, running] {
-    @scan.plan == old @scan.plan and (old @scan.next is not none or @scan.next is none)
+  claim every method except [configure, reset, running] { has_same_settings(@config, old @config) }
+
+  // Only a new scan, a reset or a removal takes anything from the buffer.
+  claim every method except [initiate, run_scan, reset, remove_readings, running] {
+    carries_on(@scan, old @scan)
+  }
+
+  // A scan only ends early if the script stops it or the buffer is full.
+  claim every method except [stop, reset, running] {
+    if old @run is not none and @run is none { is_done_or_full(@scan) }
   }
 
   // Each phase has the relay that it needs, and between scans no relay is closed.
@@ -56,6 +64,8 @@ pub fn Meter.is_scanning(self) -> Bool { @run is not none }
 
 // Time never goes back, so an earlier one does nothing.
 pub fn Meter.advance(edit self, time: Duration) {
+  claim @has_same_options(old self)
+
   while @run?.due is some(due) and due <= time {
     @now = due
     @step()
@@ -67,6 +77,8 @@ pub fn Meter.advance(edit self, time: Duration) {
 // Runs ahead to the end of the scan. The caller has to let real time catch up with `now`.
 pub fn Meter.finish(edit self) {
   claim succeeds == (@run is none)
+  claim if fails { needs_bus(@config) }
+  claim @has_same_options(old self)
 
   while @run?.due is some(due) { @advance(due) }
 
@@ -91,7 +103,11 @@ pub fn Meter.set_elements(edit self, take elements: List<Element>) { @elements =
 // Starts a scan, with an empty buffer.
 pub fn Meter.initiate(edit self) {
   claim fails == (old @run is not none)
+  claim if fails { identical(self, old self) }
   claim if succeeds { is_plan_for(@scan.plan, old @config) }
+  claim if succeeds {
+    @scan.buffer.size > 0 or (@run is not none and @scan.next is not none)
+  }
 
   if @is_scanning() { fail Fault.init_ignored }
   @scan = Scan(@config.plan())
@@ -104,7 +120,13 @@ pub fn Meter.initiate(edit self) {
 
 // Runs a whole scan, or doesn't start one if it would need *TRG.
 pub fn Meter.run_scan(edit self) {
-  claim if succeeds { is_plan_for(@scan.plan, old @config) }
+  claim fails == (old @run is not none or needs_bus(old @config))
+  claim if fails { identical(self, old self) }
+  claim if succeeds {
+    is_plan_for(@scan.plan, old @config) and is_done_or_full(@scan)
+  }
+
+  claim if succeeds { @run is none and @scan.buffer.size > 0 }
 
   for stage in Stage.all {
     if @config.layer(stage).source is :bus { fail stage.deadlock }
@@ -131,6 +153,14 @@ pub fn Meter.stop(edit self) {
 }
 
 pub fn Meter.remove_readings(edit self, count: Size) -> List<Reading> {
+  claim fails == (count > old @scan.buffer.size)
+  claim if fails { identical(self, old self) }
+  claim if succeeds {
+    result.size == count and identical(result + @scan.buffer, old @scan.buffer)
+  }
+
+  claim @scan.plan == old @scan.plan and @scan.next == old @scan.next
+
   if count > @scan.buffer.size { fail Fault.out_of_range }
   @scan.remove(count)
 }
@@ -146,7 +176,12 @@ pub fn Meter.clear_status(edit self) {
 }
 
 // Scripts change the status only through these, so none can fake or hide a condition.
-pub fn Meter.report(edit self, fault: Fault) { @status.report(fault) }
+pub fn Meter.report(edit self, fault: Fault) {
+  claim @status.errors.last()
+    == if old @status.errors.size < 20 { fault } else { Fault.queue_overflow }
+
+  @status.report(fault)
+}
 
 pub fn Meter.next_error(edit self) -> Fault? { @status.next_error() }
 

@@ -1,5 +1,3 @@
-import ./setup { Setup }
-
 fn started(config: Config) -> Meter {
   var meter = Meter(50, seed: 1)
   meter.configure(current => current = config)

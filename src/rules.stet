@@ -10,6 +10,46 @@ spec fn is_plan_for(plan: Plan, config: Config) -> Bool {
     and plan.samples == config.samples
 }
 
+spec fn needs_bus(config: Config) -> Bool {
+  config.arm.source is :bus or config.trigger.source is :bus
+}
+
+// An automatic range is the meter's choice, so it isn't a setting.
+pub spec fn has_same_settings(now: Config, before: Config) -> Bool {
+  identical(now, Config { ..before, setups: now.setups })
+    and now.setups.size == before.setups.size
+    and every at, setup in now.setups { is_same_setup(setup, before.setups[at]) }
+}
+
+spec fn is_same_setup(now: Setup, before: Setup) -> Bool {
+  identical(now, Setup { ..before, ranger: now.ranger })
+    and now.ranger.ladder == before.ranger.ladder
+    and now.ranger.is_auto == before.ranger.is_auto
+    and (now.ranger.is_auto or now.ranger.range == before.ranger.range)
+}
+
+// The settings that may change during a scan.
+pub spec fn Meter.has_same_options(self, before: Meter) -> Bool {
+  @elements == before.elements
+    and @status.service_enable == before.status.service_enable
+    and every group: Group {
+      @status.register(group).enable == before.status.register(group).enable
+    }
+}
+
+// It's the same scan, with the readings that it had, and it has only moved on by adding more.
+pub spec fn carries_on(now: Scan, before: Scan) -> Bool {
+  now.plan == before.plan
+    and now.buffer.size >= before.buffer.size
+    and identical(now.buffer[..before.buffer.size], before.buffer)
+    and (now.next == before.next
+      or (before.next is not none and now.buffer.size > before.buffer.size))
+}
+
+spec fn is_done_or_full(latest: Scan) -> Bool {
+  latest.next is none or latest.buffer.size == 10_000
+}
+
 // A script that sees "scan complete" has had, or can fetch, each reading of the plan and no other.
 pub proof fn complete_means_each_reading_once(meter: Meter, place: Place) {
   require shows_complete(meter.status.register(:operation).condition)
