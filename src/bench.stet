@@ -48,6 +48,11 @@ pub fn Channel.from_number(number: Int) -> Channel? {
   Channel.all.first_where(channel => channel.number == number)
 }
 
+// Whether it stays exactly the same, apart from its hum.
+pub spec fn Source.is_constant(self) -> Bool {
+  self is :voltage(:steady(_), _) | :resistor(:steady(_)) | :probe(_, :steady(_)) | :open
+}
+
 const leakage_ohms = 1e10  // The insulation across an open circuit.
 const thermocouple_ohms = 10.0
 

@@ -10,7 +10,7 @@ import ./meter { Meter }
 import ./probes { Probe }
 import ./ranging { Ranger }
 import ./scan { ScanList }
-import ./setup { Family, Function, Mains, Setup, usual_cycles }
+import ./setup { Family, Function, Mains, Setup, keeps_automatic_range, usual_cycles }
 import ./syntax
 import ./values { Limits }
 
@@ -53,6 +53,8 @@ pub fn configure(edit meter: Meter, family: Family, parameters: [Text]) {
 }
 
 fn chosen_setup(present: Setup, family: Family, choice: Text?) -> Setup {
+  claim if succeeds { keeps_automatic_range(result, present) }
+
   text = choice else return present.restarted(family.usual)
   if family is :temperature { return present.restarted(:temperature(parse_probe(text))) }
   var setup = present.restarted(family.usual)
@@ -74,6 +76,8 @@ fn targets(config: Config, control: ChannelControl, listed: ScanList?) -> List<C
 }
 
 fn set_one(edit setup: Setup, control: ChannelControl, text: Str, mains: Mains) {
+  claim keeps_automatic_range(setup, old setup)
+
   match control {
     :function => {
       family = parse_family(text)

@@ -1,14 +1,15 @@
 // One whole instrument. It has no clock, and does the work that's due when it's told the time.
-part sequence, rules
+part sequence, rules, range_rules
 
 import ./bench { Channel }
 import ./config { Config }
 import ./converter { Converter }
 import ./faults { Fault }
+import ./ranging { Range }
 import ./readout { Element }
 import ./relays { Relays }
 import ./scan { Measurement, Place, Plan, Reading, Scan }
-import ./setup { Mains, Setup }
+import ./setup { Function, Mains, Setup }
 import ./status { Flag, Group, Status }
 import ./triggers { Stage }
 import ./waveforms { Window }
@@ -44,6 +45,11 @@ pub type Meter {
   // A scan only ends early if the script stops it or the buffer is full.
   claim every method except [stop, reset, running] {
     if old @run is not none and @run is none { is_done_or_full(@scan) }
+  }
+
+  // A scan only moves a range if that channel's own signal calls for it.
+  claim every method except [configure, reset, running] {
+    ranges_follow_signals(@config, old @config)
   }
 
   // Each phase has the relay that it needs, and between scans no relay is closed.

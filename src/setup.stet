@@ -58,6 +58,13 @@ pub fn Setup.restarted(self, function: Function) -> Setup {
   fresh
 }
 
+// An automatic range stays where it is, unless the new function has other ranges.
+pub spec fn keeps_automatic_range(now: Setup, before: Setup) -> Bool {
+  if now.ranger.is_auto and now.ranger.ladder == before.ranger.ladder {
+    now.ranger.range == before.ranger.range
+  }
+}
+
 // The power line's nominal frequency, in hertz.
 pub type Mains = Int where it == 50 or it == 60, "has to be 50 or 60"
 
