@@ -52,8 +52,10 @@ pub type Meter {
     ranges_follow_signals(@config, old @config)
   }
 
-  // Each phase has the relay that it needs, and between scans no relay is closed.
-  claim if @run is some(run) { @is_ready_for(run.phase, run.due) }
+  // Each phase has the relay and the range that it needs, and between scans no relay is closed.
+  claim if @run is some(run) {
+    @is_ready_for(run.phase, run.due) and @has_range_for(run.phase)
+  }
   claim every contact in @relays.contacts {
     if contact.opened_at is some(opened_at) {
       opened_at <= max(@now, contact.closed_at)

@@ -61,3 +61,50 @@ pub proof fn constant_source_is_steady(channel: Channel, function: Function) {
   require channel.source.is_constant()
   claim is_steady(channel, function)
 }
+
+// The hunt would leave this range alone, whenever it looked.
+spec fn is_at_rest(channel: Channel, setup: Setup) -> Bool {
+  every window: Window {
+    if converter.level(channel, setup.function, window) returns peak {
+      setup.ranger.next_range(peak, has_risen: false) == setup.ranger.range
+    }
+  }
+}
+
+// The hunt is over for this window, and a constant source's is over for good.
+spec fn has_found_range(channel: Channel, setup: Setup, window: Window) -> Bool {
+  (not channel.source.is_constant() or is_at_rest(channel, setup))
+    and if converter.level(channel, setup.function, window) returns peak {
+      setup.ranger.next_range(peak, has_risen: true) == setup.ranger.range
+    }
+}
+
+spec fn Meter.is_rising(self) -> Bool { @run?.phase is some(:ranging(has_risen: true)) }
+
+spec fn has_higher_range(one: Config, other: Config) -> Bool {
+  any at, setup in one.setups {
+    other.setups.get(at) is some(was) and setup.ranger.range > was.ranger.range
+  }
+}
+
+// Whether the range of the next reading's channel suits a phase.
+spec fn Meter.has_range_for(self, phase: Phase) -> Bool {
+  place = @scan.next else return true
+  channel = @scan.plan.channels.get(place.slot) else return false
+  setup = @config.setups.get(Int(channel)) else return true
+  range = setup.ranger.range
+  match phase {
+    :ranging(has_risen: true) =>
+      range > setup.ranger.ladder.lowest and not always_fits(channel, setup.function, range - 1)
+    :settling(window) | :converting(window) => has_found_range(channel, setup, window)
+    else => true
+  }
+}
+
+// A reading leaves a constant source's range at rest, so every later one has the same range.
+pub proof fn range_at_rest_stays(channel: Channel, setup: Setup, later: Range) {
+  require is_at_rest(channel, setup) and setup.ranger.is_auto
+  require setup.ranger.ladder.lowest <= later <= setup.ranger.ladder.highest
+  require follows_signal(channel, setup.function, setup.ranger.range, later)
+  claim later == setup.ranger.range
+}

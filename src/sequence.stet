@@ -37,7 +37,7 @@ fn Meter.place(self) -> Place { @scan.next else panic("the running scan is compl
 fn Meter.channel(self) -> Channel { @scan.plan.channels[@place().slot] }
 
 fn Meter.enter(edit self, phase: Phase, due: Duration?) {
-  proved require @is_ready_for(phase, due)
+  proved require @is_ready_for(phase, due) and @has_range_for(phase)
 
   @status.lower(@running().phase.flag())
   @status.raise(phase.flag())
@@ -49,6 +49,13 @@ fn Meter.enter(edit self, phase: Phase, due: Duration?) {
 // Begins the next phase, now that the current one has ended.
 fn Meter.step(edit self) {
   proved require @run is some(run) and (run.due is none or run.due == @now)
+
+  // Once a range has gone up, it only goes further up until the reading is taken.
+  claim if has_higher_range(@config, old @config) { @is_rising() }
+  claim if (old self).is_rising() {
+    not has_higher_range(old @config, @config)
+      and (@is_rising() or @run?.phase is some(:settling(_)))
+  }
 
   match @running().phase {
     :waiting(stage) => @accept_event(stage)
@@ -95,6 +102,8 @@ fn Meter.switch_channel(edit self) {
 // window that would be converted, so a signal can't outgrow its range in between.
 fn Meter.hunt(edit self, must_settle: Bool, has_risen: Bool) {
   proved require @is_connected_by(@now)
+  proved require @run?.phase is some(:switching | :ranging(_) | :storing)
+  proved require has_risen == @is_rising()
 
   channel = @channel()
   setup = @config.setup(channel)
@@ -103,8 +112,9 @@ fn Meter.hunt(edit self, must_settle: Bool, has_risen: Bool) {
   range = setup.ranger.next_range(converter.level(channel, setup.function, window), has_risen)
   if range == setup.ranger.range { return @enter(:settling(window), window.start) }
 
-  @enter(:ranging(has_risen: range > setup.ranger.range), @now + range_change_time)
+  phase = Phase.ranging(has_risen: range > setup.ranger.range)
   @config.setup(channel).ranger.range = range
+  @enter(phase, @now + range_change_time)
 }
 
 fn Meter.store_reading(edit self, window: Window) {
@@ -117,6 +127,21 @@ fn Meter.store_reading(edit self, window: Window) {
         channel == reading.channel
           and averaged == window
           and identical(value, reading.measurement.value)
+      }
+  }
+
+  // It's on the range that the hunt found, and is an overload if the signal is out of that range.
+  claim if @scan.buffer.get(old @scan.buffer.size) is some(reading) {
+    setup = @config.setup(reading.channel)
+    Measurement { value, function, range, .. } = reading.measurement
+    is_out_of_range = ranging.is_overload(range, converter.level(reading.channel, function, window))
+    function == setup.function
+      and range == setup.ranger.range
+      and has_found_range(reading.channel, setup, window)
+      and if is_out_of_range {
+        value is :overload and (not setup.ranger.is_auto or range == setup.ranger.ladder.highest)
+      } else {
+        value is :number(_) or function is :temperature(_)
       }
   }
 
