@@ -72,9 +72,18 @@ pub fn Meter.is_scanning(self) -> Bool { @run is not none }
 
 // Time never goes back, so an earlier one does nothing.
 pub fn Meter.advance(edit self, time: Duration) {
+  claim terminates
   claim @has_same_options(old self)
 
+  // All that's due by then gets done.
+  claim @now == max(old @now, time) and if @run?.due is some(due) { due > time }
+  claim @steps_left() <= (old self).steps_left()
+  claim if (old @run)?.due is some(due) and due <= time { @steps_left() < (old self).steps_left() }
+
   while @run?.due is some(due) and due <= time {
+    invariant identical(self, old self) or @steps_left() < (old self).steps_left()
+    decreases @steps_left()
+
     @now = due
     @step()
   }
@@ -84,11 +93,16 @@ pub fn Meter.advance(edit self, time: Duration) {
 
 // Runs ahead to the end of the scan. The caller has to let real time catch up with `now`.
 pub fn Meter.finish(edit self) {
+  claim terminates
   claim succeeds == (@run is none)
   claim if fails { needs_bus(@config) }
   claim @has_same_options(old self)
 
-  while @run?.due is some(due) { @advance(due) }
+  while @run?.due is some(due) {
+    decreases @steps_left()
+
+    @advance(due)
+  }
 
   // The script can't send *TRG while it waits.
   if @run?.phase is some(:waiting(stage)) { fail stage.deadlock }

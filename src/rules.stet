@@ -98,3 +98,31 @@ pub proof fn idle_meter_has_no_closed_relay(meter: Meter, time: Duration) {
   require not meter.is_scanning() and time >= meter.now
   claim every contact in meter.relays.contacts { not contact.is_closed(time) }
 }
+
+// The most steps that a scan can still take, if no reading is removed meanwhile.
+spec fn Meter.steps_left(self) -> Int {
+  claim result >= 0
+
+  run = @run else return 0
+  range = if @scan.next is some(place)
+      and @scan.plan.channels.get(place.slot) is some(channel)
+      and @config.setups.get(Int(channel)) is some(setup) {
+    setup.ranger.range
+  } else {
+    0
+  }
+
+  until_stored = match run.phase {
+    :converting(_) => 1
+    :settling(_) => 2
+    :ranging(has_risen) => if has_risen { 11 - range } else { 14 + range }
+    :switching => 23
+    :delaying(:trigger) => 24
+    :waiting(:trigger) => 25
+    :delaying(:arm) => 26
+    :waiting(:arm) => 27
+    :storing => 28
+  }
+
+  28 * (scan.buffer_size - @scan.buffer.size) + until_stored
+}

@@ -49,6 +49,7 @@ fn Meter.enter(edit self, phase: Phase, due: Duration?) {
 // Begins the next phase, now that the current one has ended.
 fn Meter.step(edit self) {
   proved require @run is some(run) and (run.due is none or run.due == @now)
+  claim @steps_left() < (old self).steps_left()
 
   // Once a range has gone up, it only goes further up until the reading is taken.
   claim if has_higher_range(@config, old @config) { @is_rising() }
