@@ -123,3 +123,8 @@ test "no setting but a fixed range moves a range that has been found" {
   expect script.ask("*CLS;{change};:READ?;:STAT:OPER?") == "{range};274"  // It didn't range.
   expect script.errors() == []
 }
+
+test "a range of AUTO or DEF frees a fixed range" {
+  var script = Script()
+  expect script.ask("VOLT:RANG 1;RANG {each("AUTO", "DEF")};RANG:AUTO?") == "1"
+}

@@ -113,3 +113,67 @@ test "an abort or a reset opens the relay, whatever the scan is doing" {
     expect script.ask("DIAG:REL:LOG?").ends_with("OPEN")
   }
 }
+
+test "a scan's end only sets the operation complete bit if an *OPC is waiting for it" {
+  var script = Script()
+  expect script.ask("*ESR?;INIT;*WAI;*ESR?") == "128;0"
+  expect script.ask("INIT;*OPC;*WAI;*ESR?;INIT;*WAI;*ESR?") == "1;0"
+}
+
+test "an overflow of the error queue is a device error" {
+  var script = Script()
+  for _ in 0..20 { _ = script.ask("OOPS") }
+  expect script.ask("*ESR?;*TRG;*ESR?") == "160;24"
+}
+
+test "a reset clears the conditions, and restores each setting to what README.md says" {
+  var script = Script()
+  _ = script.ask("CONF:RES 100,(@101,102);:RES:NPLC 2;:ROUT:CHAN:DEL 1;:SAMP:COUN 2")
+  for stage in ["ARM", "TRIG"] { _ = script.ask("{stage}:SOUR TIM;TIM 5;DEL 2;COUN 2") }
+  conditions = "STAT:OPER:COND?;:STAT:QUES:COND?"
+  expect script.ask("INIT;*WAI;{conditions}") == "256;516"
+  expect script.ask("*RST;{conditions}") == "0;0"
+  expect script.ask("ROUT:SCAN?;CHAN:DEL:AUTO?;:FUNC?;VOLT:NPLC?;RANG:AUTO?;:SAMP:COUN?")
+    == `(@101);1;"VOLT";+1.00000000E+00;1;1`
+  expect script.ask("{each("ARM", "TRIG")}:SOUR?;TIM?;DEL?;COUN?")
+    == "IMM;+1.00000000E+00;+0.00000000E+00;1"
+}
+
+test "each limit in README.md is accepted, and what's just past it is refused" {
+  (header, limit, past) = each(
+    ("VOLT:NPLC", "0.02", "0.0199"),
+    ("VOLT:NPLC", "200", "200.01"),
+    ("ROUT:CHAN:DEL", "0", "-0.001"),
+    ("ROUT:CHAN:DEL", "60", "60.001"),
+    ("TRIG:TIM", "0.001", "0.0009"),
+    ("ARM:TIM", "3600", "3600.001"),
+    ("ARM:DEL", "0", "-0.001"),
+    ("TRIG:DEL", "3600", "3600.001"),
+    ("ARM:COUN", "1", "0"),
+    ("TRIG:COUN", "1000000", "1000001"),
+    ("SAMP:COUN", "1000000", "1000001"),
+  )
+  var script = Script()
+  expect script.numbers("{header} {limit};:{header} {past};:{header}?")[0] == limit.to_float()
+  expect script.errors() == [-222]
+}
+
+test "a parameter that's missing or unwanted is refused" {
+  (command, code) = each(
+    ("SAMP:COUN? 1", -108),
+    ("VOLT:NPLC? 1,(@101)", -108),
+    ("ROUT:CHAN:LAB? 1", -108),
+    ("FORM:ELEM", -109),
+  )
+  var script = Script()
+  expect script.ask(command) == "" and script.errors() == [code]
+}
+
+test "a scan that ends early can be fetched, and isn't complete" {
+  (ending, last) = each(("ABOR", 3.0), ("*WAI", 10_000.0))
+  var script = Script()
+  _ = script.ask("FORM:ELEM SAMP;:SAMP:COUN 10001;:INIT")
+  script.sleep(80ms)
+  expect script.numbers("{ending};FETC?").last() == last
+  expect script.ask("STAT:OPER:COND?;EVEN?;:ROUT:CLOS:STAT?") == "0;22;(@)"
+}

@@ -169,6 +169,11 @@ test "a swing below the range is an overload, though the wave starts within it" 
   expect script.numbers("CONF:VOLT 1,(@109);:VOLT:NPLC 100;:READ?")[0] == overload
 }
 
+fn deviation(readings: [F64]) -> F64 {
+  mean = readings.sum() / F64(readings.size)
+  (readings.sum(reading => (reading - mean).powi(2)) / F64(readings.size)).sqrt()
+}
+
 // Half a cycle of a sine wave averages up to 2/π of its amplitude, so over all phases the readings
 // deviate by 0.45 of it. The noise is under a tenth of the hum on these channels.
 test "every function picks up hum over half a line cycle, and not over a whole one" {
@@ -184,7 +189,38 @@ test "every function picks up hum over half a line cycle, and not over a whole o
   var script = Script()
   _ = script.ask("CONF:{function} {choice},(@{channel});:{function}:NPLC {cycles};:FORM:ELEM READ")
   readings = script.numbers("ROUT:CHAN:DEL 1;:TRIG:SOUR TIM;TIM 2.001;COUN 100;:READ?")
-  mean = readings.sum() / 100.0
-  deviation = (readings.sum(reading => (reading - mean).powi(2)) / 100.0).sqrt()
-  expect (deviation / amplitude).is_near(share, 0.1)
+  expect (deviation(readings) / amplitude).is_near(share, 0.1)
+}
+
+test "the noise is 3 ppm of the range at one cycle" {
+  var script = Script()
+  readings = script.numbers("CONF:VOLT 100,(@102);:SAMP:COUN 2000;:FORM:ELEM READ;:READ?")
+  expect deviation(readings).is_near(300e-6, 15e-6)
+}
+
+// The electrode gives 0.177 V behind 10 MΩ, so its time constant is 10.2 ms.
+test "leftover charge dies away at one rate from sample to sample" {
+  var script = Script()
+  _ = script.ask("CONF:VOLT 10,(@102,108);:SAMP:COUN 3;:FORM:ELEM READ")
+  left = script.numbers("READ?")[3..].map(volts => volts - 0.177)
+  for at in 1..3 {
+    expect (left[at] / left[at - 1]).is_near((-20.0 / 10.2).exp(), 0.002)
+  }
+}
+
+test "no charge is left from an earlier scan, or from a resistance to a voltage" {
+  var script = Script()
+  _ = script.ask("FORM:ELEM READ;:CONF:RES (@204);:CONF:VOLT 10,(@102,108)")
+  _ = script.ask(each("ROUT:SCAN (@102);:READ?;:ROUT:SCAN (@108)", "ROUT:SCAN (@204,108)"))
+
+  // From 0 V, it's 71% of the way there on average, after 4 ms of settling.
+  expect (script.numbers("READ?").last() else panic("no readings")).is_near(0.125, 0.001)
+}
+
+test "a hurried resistance holds some of the previous one" {
+  var script = Script()
+  _ = script.ask("CONF:FRES 1e7,(@207,206);:ROUT:CHAN:DEL 0,(@206);:FORM:ELEM READ")
+
+  // The time constant is 1.2 ms, which is 6% of the window.
+  expect script.numbers("READ?")[1].is_near(0.9984e6 + 0.06 * (10.04e6 - 0.9984e6), 2e3)
 }

@@ -55,3 +55,15 @@ test "configuring restores immediate triggers" {
   var script = prepared("TRIG:SOUR BUS;COUN 5;:ARM:COUN 2")
   expect script.ask("CONF:VOLT;:TRIG:SOUR?;COUN?;:ARM:COUN?") == "IMM;1;1"
 }
+
+test "a timer that runs out just as the meter is free isn't too fast" {
+  var script = prepared("TRIG:SOUR TIM;TIM 23ms;COUN 2")
+  expect script.times("READ?") == [0.003, 0.023]
+  expect script.ask("STAT:QUES?") == "0"
+}
+
+test "the last relay stays closed between triggers, and opens when the scan ends" {
+  var script = prepared("ROUT:SCAN (@101,102);:TRIG:SOUR BUS;COUN 2;:INIT;*TRG")
+  script.sleep(1s)
+  expect script.ask("ROUT:CLOS:STAT?;*TRG;*WAI;STAT?") == "(@102);(@)"
+}
