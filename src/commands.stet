@@ -13,8 +13,9 @@ import ./values
 // Runs a line, and passes on its answer piece by piece, since the whole may be very large. Each
 // command gives `output` a piece, which may be empty, and the meter's time when it was done. A
 // query that's refused gets no answer, and a command that isn't understood drops the rest of its
-// line.
-pub fn run_line<E>(edit meter: Meter, line: Str, output: fn(Duration, Str) fails E) fails E {
+// line. It uses no port, so it can reach nobody else's meter.
+pub fn run_line<E>(edit meter: Meter, line: Str, output: fn(Duration, Str) fails E) fails E
+    uses nothing {
   // A refusal is reported.
   claim after run(_, _) failed fault { Meter.report(_, fault) called }
 

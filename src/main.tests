@@ -71,3 +71,47 @@ test "a shutdown doesn't wait for an idle script, or for a scan" with scenarios 
     expect checkpoint().at - since.at < 1000
   })
 }
+
+test "scripts that scan at once get their own readings, whatever the others send" with scenarios {
+  with_server(() => {
+    replies = simulate(only: [], () => {
+      tasks.map_index(4, i => {
+        name = "student-{i}"
+        if i == 0 {
+          return List.filled_by(3, _ => send(name, "*TRG;ABOR;*RST;DATA:REM?;POIN?\n")).join("")
+        }
+
+        _ = send(name, "ROUT:SCAN (@10{i});:TRIG:SOUR BUS;COUN 2;:FORM:ELEM CHAN,TRIG;:INIT;*TRG\n")
+        send(name, "ROUT:CLOS:STAT?;*TRG;:FETC?;:SYST:ERR:COUN?\n")
+      })
+    })
+
+    expect replies[0] == ";0\n".repeat(3)
+    for i in 1..4 { expect replies[i] == "(@10{i});10{i},1,10{i},2;0\n" }
+  })
+}
+
+test "a new connection gets a fresh meter" with scenarios {
+  with_server(() => {
+    expect send("a", "SAMP:COUN 2;:INIT;*OPC?;OOPS\n") == "1\n"
+    scenarios.close("a")
+    expect send("a", "SAMP:COUN?;:DATA:POIN?;:SYST:ERR:COUN?;:DIAG:REL:LOG?\n") == "1;0;0;\n"
+  })
+}
+
+test "a wait ends when the scan does, and not even an abort runs before then" with scenarios {
+  with_server(() => {
+    // The scan takes 17 ms to get ready, and 20 ms for each sample.
+    expect write_bytes("a", "SAMP:COUN 15;:INIT;*WAI\nABOR;DATA:POIN?\n", 310ms).bytes() == []
+    expect write_bytes("a", "", 20ms).bytes() == "15\n".bytes
+  })
+}
+
+test "a full buffer's error comes before that of a later line that's too long" with scenarios {
+  with_server(() => {
+    expect send("a", "VOLT:NPLC MIN;:SAMP:COUN 10001;:INIT\n") == ""
+    wait(5s)
+    expect send("a", "{"x".repeat(5000)}\nSYST:ERR?;ERR?\n")
+      == "301,\"Reading buffer full, scan stopped\";-363,\"Input buffer overrun\"\n"
+  })
+}
