@@ -117,6 +117,13 @@ test "no steady channel moves its range after the first sweep, even in a hurry" 
   expect script.ask("INIT;*WAI;*CLS;TRIG:COUN 30;:INIT;*WAI;STAT:OPER?") == "274"
 }
 
+test "a probe that drifts a little keeps one range through its whole period" {
+  (probe, channel) = each(("TC", 304), ("RTD", 307))
+  var script = Script()
+  _ = script.ask("MEAS:TEMP? {probe},(@{channel});*CLS;:TRIG:SOUR TIM;TIM 5;COUN 121")
+  expect script.ask("INIT;*WAI;STAT:OPER?") == "306"  // It also waited for triggers.
+}
+
 test "an abort or a reset at any moment leaves the relays safe for the next scan" {
   command = each("ABOR", "*RST")
   for tenths_of_ms in 0..100 {
