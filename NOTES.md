@@ -28,6 +28,7 @@
   understood and refused doesn't. A line that's too long is dropped whole, with error -363.
 - The commands on one line happen at the same instant, apart from those that wait for the scan.
   Nothing later on the connection runs during a wait, not even `ABORt`.
+- A wait that's refused as a deadlock first lets the scan run until it needs `*TRG`.
 - When the error queue is full, its last entry becomes -350.
 - `*TRG` while no layer is waiting for it is error -211, and isn't saved up.
 - A timer that runs out while the meter is busy fires as soon as it's free, and counts on from then.
