@@ -114,6 +114,13 @@ test "an abort or a reset opens the relay, whatever the scan is doing" {
   }
 }
 
+test "scans that are stopped at once close no relay, and don't hold up the next" {
+  var script = Script()
+  _ = script.ask("INIT;{each("ABOR", "*RST")};".repeat(400))
+  expect script.ask("FORM:ELEM TIME;:READ?") == "0.017000"
+  expect script.ask("DIAG:REL:LOG?") == "0.003000,101,CLOSE,0.037000,101,OPEN"
+}
+
 test "a scan's end only sets the operation complete bit if an *OPC is waiting for it" {
   var script = Script()
   expect script.ask("*ESR?;INIT;*WAI;*ESR?") == "128;0"
