@@ -56,11 +56,13 @@ pub type Meter {
   claim if @run is some(run) {
     @is_ready_for(run.phase, run.due) and @has_range_for(run.phase)
   }
+
+  // The only movement still to come is one closing, for the running scan and within 3 ms.
   claim every contact in @relays.contacts {
     if contact.opened_at is some(opened_at) {
-      opened_at <= max(@now, contact.closed_at)
+      opened_at <= @now
     } else {
-      @run is not none
+      @run is not none and contact.closed_at <= @now + 3ms
     }
   }
 

@@ -93,10 +93,12 @@ spec fn was_closed_during(relays: Relays, channel: Channel, window: Window) -> B
   }
 }
 
-// Once a scan has ended, however it did, no relay is closed until another starts.
+// Once a scan has ended, however it did, no relay is closed, or closes, until another starts.
 pub proof fn idle_meter_has_no_closed_relay(meter: Meter, time: Duration) {
   require not meter.is_scanning() and time >= meter.now
-  claim every contact in meter.relays.contacts { not contact.is_closed(time) }
+  claim every contact in meter.relays.contacts {
+    not contact.is_closed(time) and contact.closed_at <= meter.now
+  }
 }
 
 // The most steps that a scan can still take, if no reading is removed meanwhile.
