@@ -42,5 +42,6 @@
 - A hurried temperature reading is an overload if leftover charge takes it beyond the probe's span.
 - Measuring the resistance of a live voltage source is an overload.
 - The thermocouple's curve is a straight line of 41 µV a degree, against terminals at 23 °C.
-- The last relay stays closed between triggers, and opens when the scan ends.
+- The last relay stays closed between triggers, and opens when the scan ends. One that hasn't closed
+  by then never does.
 - A script that closes its sending side still gets answers that are due within ten minutes.

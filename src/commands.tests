@@ -110,7 +110,8 @@ test "an abort or a reset opens the relay, whatever the scan is doing" {
     expect script.ask("{command};:ROUT:CLOS:STAT?") == "(@)"
     script.sleep(3ms)
     expect script.ask("ROUT:CLOS:STAT?;:STAT:OPER:COND?") == "(@);0"
-    expect script.ask("DIAG:REL:LOG?").ends_with("OPEN")
+    log = script.ask("DIAG:REL:LOG?")
+    expect if ms < 3 { log == "" } else { log.ends_with("OPEN") }
   }
 }
 

@@ -7,7 +7,7 @@ import ./converter { Converter }
 import ./faults { Fault }
 import ./ranging { Range }
 import ./readout { Element }
-import ./relays { Relays }
+import ./relays { Relays, keeps_closings }
 import ./scan { Measurement, Place, Plan, Reading, Scan }
 import ./setup { Function, Mains, Setup }
 import ./status { Flag, Group, Status }
@@ -169,7 +169,7 @@ pub fn Meter.bus_trigger(edit self) {
 
 // Ends the scan, complete or not, and keeps the readings that it had finished.
 pub fn Meter.stop(edit self) {
-  claim @run is none
+  claim @run is none and keeps_closings(@relays, old @relays, @now)
 
   if @run.take() is some(run) { @status.lower(run.phase.flag()) }
   @relays.release(@now)
@@ -219,7 +219,7 @@ pub fn Meter.preset_status(edit self) { @status.preset() }
 
 // As IEEE 488.2 asks, this leaves the errors, the events and their masks alone.
 pub fn Meter.reset(edit self) {
-  claim @run is none
+  claim @run is none and keeps_closings(@relays, old @relays, @now)
 
   @flags_completion = false
   @stop()

@@ -23,6 +23,15 @@ spec fn is_same_closing(now: Contact, before: Contact) -> Bool {
     and (before.opened_at is none or now.opened_at == before.opened_at)
 }
 
+// Each closing that had happened by `time` is still in its place.
+pub spec fn keeps_closings(now: Relays, before: Relays, time: Duration) -> Bool {
+  every at, was in before.contacts {
+    if was.closed_at <= time {
+      now.contacts.get(at) is some(kept) and is_same_closing(kept, was)
+    }
+  }
+}
+
 // The latest contacts, oldest first. The last may still be on its way to closing.
 pub type Relays { pub readonly contacts: List<Contact> = [] }
   claim @contacts.size <= max_remembered
@@ -39,10 +48,11 @@ pub fn Relays.new() -> Relays { Relays {} }
 
 // Switches to a channel, and returns when its relay closes, or closed if it's connected already.
 pub fn Relays.connect(edit self, channel: Channel, now: Duration) -> Duration {
+  proved require every contact in @contacts { (contact.opened_at else now) <= now }
   claim @contacts.last() == Contact { channel, closed_at: result }
 
   // The relay before it isn't forgotten, so the rule on the gap really covers that one.
-  claim if (old @contacts).last() is some(previous) {
+  claim if (old @contacts).last() is some(previous) and previous.closed_at <= now {
     @contacts == old @contacts
       or (@contacts.get(@contacts.size - 2) is some(kept) and is_same_closing(kept, previous))
   }
@@ -52,21 +62,21 @@ pub fn Relays.connect(edit self, channel: Channel, now: Duration) -> Duration {
   }
 
   @release(now)
-  all_open_at = max(now, @contacts.last()?.opened_at else now)
-  closed_at = all_open_at + break_time
+  closed_at = now + break_time
   if @contacts.size == max_remembered { @contacts.remove(0) }
   @contacts.push(Contact { channel, closed_at })
   closed_at
 }
 
-// Opens whichever relay is closed. One that's on its way can't be stopped, so it closes first.
+// Opens whichever relay is closed. One that's still on its way never closes.
 pub fn Relays.release(edit self, now: Duration) {
   claim every contact in @contacts { contact.opened_at is not none }
-  claim @contacts.size == old @contacts.size
+  claim @contacts.size <= old @contacts.size and keeps_closings(self, old self, now)
   claim every at, contact in @contacts { is_same_closing(contact, (old @contacts)[at]) }
 
   edit last = @contacts.last() else return
-  if last.opened_at is none { last.opened_at = max(now, last.closed_at) }
+  if last.opened_at is not none { return }
+  if last.closed_at <= now { last.opened_at = now } else { _ = @contacts.pop() }
 }
 
 pub fn Relays.closed_channels(self, time: Duration) -> List<Channel> {

@@ -7,11 +7,12 @@ test "there's a gap between one relay and the next" {
     == [[], [:cell], [:cell], [], [], [:bridge]]
 }
 
-test "a relay that's still on its way holds up the next" {
+test "a relay that's still on its way when it's released never closes" {
   var relays = Relays.new()
   _ = relays.connect(:cell, 0s)
   relays.release(1ms)
-  expect relays.connect(:bridge, 1ms) == 6ms
+  expect relays.connect(:bridge, 1ms) == 4ms
+  expect relays.contacts == [Contact { channel: :bridge, closed_at: 4ms }]
 }
 
 test "only the latest contacts are remembered" {

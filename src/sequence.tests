@@ -132,7 +132,10 @@ test "an abort or a reset at any moment leaves the relays safe for the next scan
     script.sleep(100us * tenths_of_ms)
     log = script.ask("{command};ROUT:SCAN (@103);:INIT;*WAI;DIAG:REL:LOG?").split(',').list()
     movements = log.chunks(3).map(fields => (fields[0].to_float() else panic("no time"), fields[2]))
-    expect movements.size >= 4  // The scan that was cut short is still in the log.
+
+    // The scan that was cut short is still in the log, with each relay that it had closed.
+    closings = [30, 64].count(closed_at => closed_at <= tenths_of_ms) + 1
+    expect movements.size == 2 * closings
     for at, (time, direction) in movements {
       expect direction == if at % 2 == 0 { "CLOSE" } else { "OPEN" }
       if at > 0 and direction == "CLOSE" { expect time - movements[at - 1].0 > 0.00299 }
