@@ -115,3 +115,14 @@ test "a full buffer's error comes before that of a later line that's too long" w
       == "301,\"Reading buffer full, scan stopped\";-363,\"Input buffer overrun\"\n"
   })
 }
+
+test "a garbled line costs a script an error, and not its meter" with scenarios {
+  with_server(() => {
+    fields = "READ,UNIT,TIME,CHAN,RANG,ARM,TRIG,SAMP"
+    expect send("a", "VOLT:NPLC MIN;:SAMP:COUN 10000;:FORM:ELEM {fields};:INIT\n") == ""
+    wait(5s)
+    line = concat(["FETC?;", List.filled(2030, u8(0xff)), ":", ";A".repeat(1015), "\n"])
+    expect write_bytes("a", line, 1s).bytes().ends_with(",10000\n")
+    expect send("a", "SYST:ERR?;:DATA:POIN?\n") == "-113,\"Undefined header\";10000\n"
+  })
+}
