@@ -1,3 +1,4 @@
+import tasks
 import ./helpers { Script }
 
 const odd_parameters: [Str] = [
@@ -55,6 +56,33 @@ test "any run of commands leaves a meter that a reset restores" (steps: List<Ste
   }
 
   expect script.numbers("*RST;MEAS:VOLT?")[0].is_near(1.5624, 2e-4)
+}
+
+const line_pieces: [Str] = [
+  "A",
+  "A:",
+  ";A",
+  ";A:",
+  ";:A",
+  ";",
+  ",",
+  " ",
+  "'",
+  "(",
+  ":",
+  "*IDN?;",
+  "TRIG:",
+  "COUN 1;",
+  "VOLT:NPLC? (@101:310);",
+]
+
+test "the longest lines take little of a connection's memory, whatever they repeat" {
+  (first, second) = (each(line_pieces), each(line_pieces))
+  line = first.repeat(2048 / first.size) + second.repeat(2048 / second.size)
+  tasks.isolated(limits: tasks.Limits { memory: 400 << 10 }, () => {
+    var script = Script()
+    _ = script.ask(line)
+  })
 }
 
 // What a script can find out about the scan, now and as it goes on, apart from its errors.
