@@ -5,25 +5,31 @@ pub data Statement { header: Text, parameters: List<Text> = [] }
 
 const blanks = ascii_set(" \t")
 
-// A header carries on from the branch of the one before it, unless it begins with a colon. So
-// `TRIG:SOUR BUS;COUN 3` sets TRIG:COUN. A common command, such as `*CLS`, leaves the branch alone.
-pub fn statements(line: Str) -> List<Statement> {
-  var found = List<Statement>(), branch = ""
-  for text in split_outside_groups(line, ';') {
-    if text.is_empty() { continue }
+// The rest of a line. Each header repeats its branch, so they're written out one at a time: all of
+// them together could be a thousand times the size of the line.
+pub type Statements { texts: List<Text>, at: Size = 0, branch: Text = "" }
+
+pub fn statements(line: Str) -> Statements {
+  Statements { texts: split_outside_groups(line, ';').filter(text => not text.is_empty()) }
+}
+
+pub Statements is Iterator {
+  // A header carries on from the branch of the one before it, unless it begins with a colon. So
+  // `TRIG:SOUR BUS;COUN 3` sets TRIG:COUN. A common command, such as `*CLS`, leaves it alone.
+  fn next(edit self) -> Statement? {
+    text = try @texts.get(@at)
+    @at += 1
     header_size = text.find_in(blanks) else text.size
     var header = text[..header_size].upper_ascii()
     if not header.starts_with("*") {
-      header = if header.starts_with(":") { header[1..] } else { branch + header }
-      branch = if header.find_last(':') is some(colon) { header[..colon + 1] } else { "" }
+      header = if header.starts_with(":") { header[1..] } else { @branch + header }
+      @branch = if header.find_last(':') is some(colon) { header[..colon + 1] } else { "" }
     }
 
     rest = text[header_size..]
     parameters: List<Text> = if rest.is_empty() { [] } else { split_outside_groups(rest, ',') }
-    found.push(Statement { header, parameters })
+    Statement { header, parameters }
   }
-
-  found
 }
 
 // Splits at each separator that isn't inside quotes or parentheses, and trims the pieces.

@@ -7,7 +7,7 @@ test "a header carries on from the branch of the one before" {
 }
 
 test "separators inside quotes and parentheses don't split" {
-  expect statements("func\t'a;b' , (@101,102),é")
+  expect statements("func\t'a;b' , (@101,102),é").list()
     == [Statement { header: "FUNC", parameters: ["'a;b'", "(@101,102)", "é"] }]
 }
 
