@@ -126,3 +126,20 @@ test "a garbled line costs a script an error, and not its meter" with scenarios 
     expect send("a", "SYST:ERR?;:DATA:POIN?\n") == "-113,\"Undefined header\";10000\n"
   })
 }
+
+test "a script keeps its meter through a pause in the middle of a line" with scenarios {
+  with_server(() => {
+    expect send("a", "SAMP:COUN 7\nSAMP:") == ""
+    wait(2m)
+    expect send("a", "COUN?\n") == "7\n"
+  })
+}
+
+test "a script keeps its meter if it sleeps before it reads a large answer" with scenarios {
+  with_server(() => {
+    expect send("a", "VOLT:NPLC MIN;:SAMP:COUN 10000;:READ?\n") == ""
+    wait(3m)
+    expect send("a", "").count(",") == 29_999
+    expect send("a", "DATA:POIN?\n") == "10000\n"
+  })
+}
