@@ -143,3 +143,22 @@ test "a script keeps its meter if it sleeps before it reads a large answer" with
     expect send("a", "DATA:POIN?\n") == "10000\n"
   })
 }
+
+test "a meter lasts through an hour's silence and no more, wherever it falls" with scenarios {
+  (before, after) = each(
+    ("", ""),                               // Between lines.
+    ("*CL", "S\n"),                         // Within a line.
+    ("x".repeat(5000), "\n"),               // Within a line that's being dropped.
+    ("READ?\n", ""),                        // With a long answer unread.
+    ("INIT;*WAI;FETC?;FETC?\n*CL", "S\n"),  // With both.
+  )
+  (silence, count) = each((59m, "10000\n"), (65m, "1\n"))
+  with_server(() => {
+    expect send("a", "VOLT:NPLC MIN;:SAMP:COUN 10000\n{before}") == ""
+    wait(silence)
+    _ = send("a", after)
+
+    // If the server has closed the connection, this opens a new one.
+    expect send("a", "SAMP:COUN?\n") == count
+  })
+}
