@@ -7,6 +7,9 @@ import ./setup { Mains }
 
 const max_line_size = 4096
 
+// A script may sleep through a long scan, or at a breakpoint, and closing would lose its meter.
+const max_silence = 1h
+
 // A script that has closed its side may still be reading, as with `echo ... | nc`, or may be gone.
 const patience_after_close = 10m
 
@@ -14,8 +17,8 @@ const shutdown_check_interval = 250ms
 const never_woken = tasks.Notify.new()
 
 pub const options: listener.Options = listener.Options {
-  idle_timeout: 1h,  // A script may sleep through a long scan, and closing would lose its meter.
-  read_timeout: 60s,
+  idle_timeout: max_silence,
+  write_timeout: max_silence,
   shutdown_timeout: 4s,
   files_per_connection: 0,
   memory_per_connection: 2 << 20,  // A full buffer, and one answer that holds all of it.
