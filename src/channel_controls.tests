@@ -128,3 +128,10 @@ test "a range of AUTO or DEF frees a fixed range" {
   var script = Script()
   expect script.ask("VOLT:RANG 1;RANG {each("AUTO", "DEF")};RANG:AUTO?") == "1"
 }
+
+test "a channel delay of DEF is the automatic one" {
+  var script = Script()
+  _ = script.ask("CONF:FRES 1e8,(@208);:ROUT:CHAN:DEL 1;DEL DEF")
+  expect script.numbers("READ?")[0].is_near(46.6e6, 5e3)
+  expect script.ask("ROUT:CHAN:DEL:AUTO?") == "1"
+}
