@@ -1,5 +1,6 @@
 import tasks
 import ./helpers { Script }
+import ./meter { Meter }
 
 const odd_parameters: [Str] = [
   "", "0", "1", "-1", "MIN", "MAX", "DEF", "1e308", "1e-320", "ON", "AUTO", "BUS", "RTD", "TIME",
@@ -42,6 +43,30 @@ test "every command either works, or leaves one error and the settings as they w
       expect script.meter.scan.buffer == prepared.meter.scan.buffer
     }
   }
+}
+
+// Each setting that takes a number, with a meter whose scan list has a channel for it.
+fn each_numeric_setting() -> (Text, Script) {
+  header = each(all_headers.filter(header => match find(header) {
+    some(:set(:scan_list | :elements | :source(_))) => false
+    some(:set_channels(:function | :probe | :auto_range(_) | :auto_delay)) => false
+    some(:set(_) | :set_channels(_)) => true
+    else => false
+  }))
+
+  var script = Script { meter: Meter(each(50, 60), seed: 1) }
+  _ = script.ask(
+    "CONF:RES (@201);:CONF:FRES (@202);:CONF:TEMP (@301);:ROUT:SCAN (@101,201,202,301)"
+  )
+  (header, script)
+}
+
+test "DEF puts any number back to what it was at power-on" {
+  (header, fresh) = each_numeric_setting()
+  var script = copy fresh
+  _ = script.ask("{header} MAX;:{header} DEF")
+  expect script.errors() == []
+  expect script.meter.config == fresh.meter.config and script.meter.status == fresh.meter.status
 }
 
 data Step { header: u8, parameters: u8, pause_ms: u8 }
