@@ -91,6 +91,7 @@ fn set_one(edit setup: Setup, control: ChannelControl, text: Str, mains: Mains) 
     :auto_range(_) => setup.ranger.is_auto = values.boolean(text)
     :cycles(_) => setup.cycles = values.number(text, cycle_limits)
     :aperture(_) => setup.cycles = values.number(text, aperture_limits(mains)) * F64(mains)
+    :delay if values.is_keyword(text, "DEFault") => setup.delay = none
     :delay => setup.delay = values.duration(text, 0s, max_delay, preset: 0s)
     :auto_delay => setup.delay = if values.boolean(text) {
       none
