@@ -15,6 +15,13 @@ test "the aperture and the line cycles are one setting" {
   expect "{script.numbers("VOLT:NPLC?")[0]} {script.numbers("VOLT:APER?")[0]}" == expected
 }
 
+test "the shortest aperture that a 60 Hz meter reports can be set" {
+  var script = Script { meter: Meter(60, seed: 1) }
+  expect script.ask("VOLT:APER MIN;APER?") == "+3.33000000E-04"
+  expect script.ask("VOLT:APER DEF;APER 333us;NPLC?") == "+2.00000000E-02"
+  expect script.ask("VOLT:APER 332us;:SYST:ERR?") == `-222,"Data out of range"`
+}
+
 test "a fixed range overloads, and flags it until the next scan" {
   var script = Script()
   expect script.ask("VOLT:RANG 500mV;RANG?;RANG:AUTO?") == "+1.00000000E+00;0"
