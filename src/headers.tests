@@ -45,28 +45,40 @@ test "every command either works, or leaves one error and the settings as they w
   }
 }
 
-// Each setting that takes a number, with a meter whose scan list has a channel for it.
-fn each_numeric_setting() -> (Text, Script) {
-  header = each(all_headers.filter(header => match find(header) {
-    some(:set(:scan_list | :elements | :source(_))) => false
-    some(:set_channels(:function | :probe | :auto_range(_) | :auto_delay)) => false
-    some(:set(_) | :set_channels(_)) => true
-    else => false
-  }))
+const numeric_headers: List<Text> = all_headers.filter(header => match find(header) {
+  some(:set(:scan_list | :elements | :source(_))) => false
+  some(:set_channels(:function | :probe | :auto_range(_) | :auto_delay)) => false
+  some(:set(_) | :set_channels(_)) => true
+  else => false
+})
 
+// A meter on each power line, whose scan list has a channel of every function.
+fn each_mixed_meter() -> Script {
   var script = Script { meter: Meter(each(50, 60), seed: 1) }
   _ = script.ask(
     "CONF:RES (@201);:CONF:FRES (@202);:CONF:TEMP (@301);:ROUT:SCAN (@101,201,202,301)"
   )
-  (header, script)
+  script
 }
 
 test "DEF puts any number back to what it was at power-on" {
-  (header, fresh) = each_numeric_setting()
+  (header, fresh) = (each(numeric_headers), each_mixed_meter())
   var script = copy fresh
   _ = script.ask("{header} MAX;:{header} DEF")
   expect script.errors() == []
   expect script.meter.config == fresh.meter.config and script.meter.status == fresh.meter.status
+}
+
+test "any number that a setting reports can be sent back, whichever setting it was made by" {
+  (header, prepared) = (each(numeric_headers), each_mixed_meter())
+  var script = copy prepared
+  _ = script.ask("{header} {each("MIN", "MAX", "DEF")}")
+  for other in numeric_headers {
+    saved = script.ask("{other}?").cut(',').0
+    var restored = copy prepared
+    expect restored.ask("{other} {saved};:{other}?").cut(',').0 == saved
+    expect restored.errors() == []
+  }
 }
 
 data Step { header: u8, parameters: u8, pause_ms: u8 }
