@@ -90,7 +90,7 @@ fn set_one(edit setup: Setup, control: ChannelControl, text: Str, mains: Mains) 
     :range(_) => set_range(edit setup.ranger, text)
     :auto_range(_) => setup.ranger.is_auto = values.boolean(text)
     :cycles(_) => setup.cycles = values.number(text, cycle_limits)
-    :aperture(_) => setup.cycles = values.number(text, aperture_limits(mains)) * F64(mains)
+    :aperture(_) => setup.cycles = cycles_of_aperture(text, mains)
     :delay if values.is_keyword(text, "DEFault") => setup.delay = none
     :delay => setup.delay = values.duration(text, 0s, max_delay, preset: 0s)
     :auto_delay => setup.delay = if values.boolean(text) {
@@ -131,10 +131,14 @@ fn parse_probe(text: Str) -> Probe {
 const max_delay = 60s
 const cycle_limits = Limits { low: 0.02, high: 200.0, preset: usual_cycles }
 
-fn aperture_limits(mains: Mains) -> Limits {
+// The meter times an aperture in whole microseconds, so at 60 Hz it reports the shortest as a bit
+// under its limit. That's accepted too, and means the shortest.
+fn cycles_of_aperture(text: Str, mains: Mains) -> F64 {
   Limits { low, high, preset, .. } = cycle_limits
   hertz = F64(mains)
-  Limits { low: low / hertz, high: high / hertz, preset: preset / hertz, unit: "S" }
+  shortest = (low * 1e6 / hertz).floor() / 1e6
+  limits = Limits { low: shortest, high: high / hertz, preset: preset / hertz, unit: "S" }
+  max(values.number(text, limits) * hertz, low)
 }
 
 // `text` is AUTO, or the largest value that the script expects.
