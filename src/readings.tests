@@ -169,6 +169,12 @@ test "a swing below the range is an overload, though the wave starts within it" 
   expect script.numbers("CONF:VOLT 1,(@109);:VOLT:NPLC 100;:READ?")[0] == overload
 }
 
+// It falls from 31 mV to -31 mV in this window, which a thermocouple would give at -740 °C.
+test "a swing beyond a probe's span is an overload, though its mean is within it" {
+  var script = Script()
+  expect script.ask("CONF:TEMP TC,(@109);:TRIG:DEL 4.983;:READ?") == "+9.90000000E+37,4.990000,109"
+}
+
 fn deviation(readings: [F64]) -> F64 {
   mean = readings.sum() / F64(readings.size)
   (readings.sum(reading => (reading - mean).powi(2)) / F64(readings.size)).sqrt()
