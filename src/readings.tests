@@ -85,10 +85,13 @@ fn Script.read_settled(edit self) -> Taken {
   }
 }
 
-// Those that change are read at several points of their period, for a short and a long time.
+// Those that change are read at several points of their period, for a short and a long time. The
+// sine wave is also read all through its fall past zero, where it crosses a thermocouple's span.
 fn moments(channel: Channel) -> List<(Duration, Int)> {
   if channel is not :sine_wave | :pulses | :photocell { return [(0s, 1)] }
-  List.filled_by(12, i => (1300ms * i, 1)) + List.filled_by(8, i => (1300ms * i, 100))
+  List.filled_by(12, i => (1300ms * i, 1))
+    + List.filled_by(8, i => (1300ms * i, 100))
+    + List.filled_by(if channel is :sine_wave { 30 } else { 0 }, i => (3970ms + 1ms * i, 1))
 }
 
 test "a voltage or a resistance is an overload exactly when its peak is out of range" {
@@ -131,7 +134,11 @@ test "a temperature is an overload exactly when the signal is out of range or be
       _ = script.ask("CONF:TEMP {probe.keyword},(@{channel.number});:TEMP:NPLC {cycles}")
       taken = script.read_settled()
       signal = sampled(channel, input, taken.start, 20ms * cycles)
-      if signal.peak <= 1.2 * highest_range and probe.celsius(signal.mean) is some(celsius) {
+      samples =
+        List.filled_by(20 * cycles + 1, ms => input_at(channel, input, taken.start + 1ms * ms))
+      stays_in_span = samples.all(sample => probe.celsius(sample) is not none)
+      if signal.peak <= 1.2 * highest_range and stays_in_span {
+        celsius = probe.celsius(signal.mean) else panic("the mean is beyond its samples")
         expect taken.value.is_near(celsius, 0.05)
       } else {
         expect taken.value == overload
