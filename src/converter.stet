@@ -94,8 +94,10 @@ pub fn Converter.convert(
   if ranging.is_overload(range, level(channel, setup.function, window)) { return :overload }
   :temperature(probe) = setup.function else return :number(measured)
 
-  // Leftover charge mustn't pull a probe that's beyond its span back to a plausible temperature.
-  if probe.celsius(signal(channel, setup.function, window).mean) is none { return :overload }
+  // Neither averaging nor leftover charge may pull a probe that goes beyond its span back to a
+  // plausible temperature.
+  Summary { low, high, .. } = signal(channel, setup.function, window)
+  if probe.celsius(low) is none or probe.celsius(high) is none { return :overload }
   :number(probe.celsius(measured) else return :overload)
 }
 
