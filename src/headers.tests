@@ -1,4 +1,5 @@
 import tasks
+import ./bench { Channel }
 import ./helpers { Script }
 import ./meter { Meter }
 
@@ -78,6 +79,23 @@ test "any number that a setting reports can be sent back, whichever setting it w
     var restored = copy prepared
     expect restored.ask("{other} {saved};:{other}?").cut(',').0 == saved
     expect restored.errors() == []
+  }
+}
+
+test "a command for some channels leaves every other channel as it was" {
+  var prepared = each_mixed_meter()
+  _ = prepared.ask("ROUT:CHAN:DEL 0.1,(@101:310);:INIT;*WAI")
+  for header in all_headers {
+    if find(header) is not some(:set_channels(_) | :configure(_) | :measure(_)) { continue }
+    for listed in [101, 201, 202, 301] {
+      for value in ["MIN", "MAX", "OFF", "RTD", "'FRES'"] {
+        var script = copy prepared
+        _ = script.ask("{header} {value},(@{listed})")
+        for channel in Channel.all.filter(other => other.number != listed) {
+          expect script.meter.config.setup(channel) == prepared.meter.config.setup(channel)
+        }
+      }
+    }
   }
 }
 
