@@ -3,6 +3,7 @@
 import exec
 import net
 import settings
+import tasks
 import unix
 
 const class_size = 50
@@ -51,15 +52,25 @@ fn check_a_class_filling_its_buffers(port: net.Port) {
 }
 
 fn check_scripts_that_close_their_side(port: net.Port) {
-  piped = net.connect("127.0.0.1", port)
-  piped.add("MEAS:VOLT? (@101)\n".bytes)
-  _ = Net.shutdown(piped)
+  piped = ask_and_close(port, "MEAS:VOLT? (@101)")
   if not read_line(piped).starts_with("+1.56") { panic("a piped script got the wrong answer") }
 
-  departed = net.connect("127.0.0.1", port)
-  departed.add("TRIG:DEL 3600;:READ?\n".bytes)
-  _ = Net.shutdown(departed)
-  if departed.next() is not none { panic("the server answered an hour early") }
+  for seconds in [3600, 610] {
+    departed = ask_and_close(port, "TRIG:DEL {seconds};:READ?")
+    if departed.next() is not none { panic("the server answered early") }
+  }
+
+  patient = ask_and_close(port, "TRIG:DEL 590;:READ?")
+  if tasks.within(1s, () => patient.next() catch _ { none }) is :whole(_) {
+    panic("the server didn't wait for an answer that's due within ten minutes")
+  }
+}
+
+fn ask_and_close(port: net.Port, line: Str) -> net.Conn {
+  client = net.connect("127.0.0.1", port)
+  client.add("{line}\n".bytes)
+  _ = Net.shutdown(client)
+  client
 }
 
 // Only one answer may be on its way.
