@@ -51,6 +51,9 @@ pub fn Relays.connect(edit self, channel: Channel, now: Duration) -> Duration {
   proved require every contact in @contacts { (contact.opened_at else now) <= now }
   claim @contacts.last() == Contact { channel, closed_at: result }
 
+  // The gap doesn't depend on what's remembered: it's there even before the first contact.
+  claim result == now + 3ms or @contacts == old @contacts
+
   // The relay before it isn't forgotten, so the rule on the gap really covers that one.
   claim if (old @contacts).last() is some(previous) and previous.closed_at <= now {
     @contacts == old @contacts
