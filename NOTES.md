@@ -11,6 +11,15 @@
   which bench meters speak, and it copies no one model.
 - **What is a steady signal?** One whose peaks, hum included, stay within 20% of each other. Charge
   left over from the previous channel spoils a hurried reading, but never moves the range.
+- **Should a channel remember a range for each function?** It has one. A function with other ranges
+  starts it from the top, so a script that switches to and fro sees a steady signal's range rise and
+  fall. That includes repeating `CONF:TEMP`, which chooses a thermocouple, and then `TEMP:TRAN RTD`.
+- **Should `FUNCtion` keep a channel's delay and averaging time?** A new function restores both, as
+  `CONFigure` does, though `TEMPerature:TRANsducer` keeps them.
+- **Should a running scan keep a silent connection open?** It doesn't, so a script that sleeps for
+  over an hour between polls loses its meter. One that waits with `FETCh?` or `*OPC?` keeps it.
+- **Should leftover charge follow a channel between triggers?** It stays as the last conversion left
+  it, though the relay is still closed. So a pulse that has since ended can spoil the next sweep.
 
 ## Rules that must always hold
 
@@ -38,6 +47,8 @@
   applies to the scan list's channels that have its function, and is refused if there are none.
 - `CONFigure` and `MEASure?` start from the channel's present range, if the new function has the
   same ranges.
+- A number is checked against its limits before it's rounded, and a range can't be negative. At
+  60 Hz the shortest aperture is 333 µs, which counts as 0.02 cycles.
 - Within one reading, a range that has gone up doesn't come down again.
 - A hurried temperature reading is an overload if leftover charge takes it beyond the probe's span.
 - Measuring the resistance of a live voltage source is an overload.
