@@ -2,24 +2,11 @@
 
 ## Open questions about the spec
 
-- **Is there one meter, or one for each student?** Each connection gets a meter of its own, fresh
-  from power-on, so that nobody waits for a turn or has a scan spoiled by a classmate. Settings and
-  readings are gone when the connection closes.
-- **What does a full buffer do?** It stops the scan with an error, and the scan doesn't count as
-  completed. Overwriting old readings would let a completed scan come up short.
-- **Which command set?** The spec only says "abbreviated text commands". This is a subset of SCPI,
-  which bench meters speak, and it copies no one model.
-- **What is a steady signal?** One whose peaks, hum included, stay within 20% of each other. Charge
-  left over from the previous channel spoils a hurried reading, but never moves the range.
-- **Should a channel remember a range for each function?** It has one. A function with other ranges
-  starts it from the top, so a script that switches to and fro sees a steady signal's range rise and
-  fall. That includes repeating `CONF:TEMP`, which chooses a thermocouple, and then `TEMP:TRAN RTD`.
-- **Should `FUNCtion` keep a channel's delay and averaging time?** A new function restores both, as
-  `CONFigure` does, though `TEMPerature:TRANsducer` keeps them.
-- **Should a running scan keep a silent connection open?** It doesn't, so a script that sleeps for
-  over an hour between polls loses its meter. One that waits with `FETCh?` or `*OPC?` keeps it.
-- **Should leftover charge follow a channel between triggers?** It stays as the last conversion left
-  it, though the relay is still closed. So a pulse that has since ended can spoil the next sweep.
+- **Is a bench file with carriage returns for line endings one long comment?** By the form it is, if
+  it starts with `#`, and the meter would play an empty bench. That skips the teacher's lines, so a
+  comment with more text after a lone carriage return makes its line bad.
+- **Should a probe that's exactly at the end of its span give a reading?** It may be an overload,
+  since its leads or the noise can take the signal past the end. One beyond the end always is.
 
 ## Rules that must always hold
 
@@ -30,9 +17,26 @@
 5. The buffer never loses a reading behind my back, or hands me one twice when I remove them.
 6. A command that's refused changes no setting, and leaves an error for me to find.
 7. Nobody else's script can change my meter.
+8. The meter plays exactly the bench that my file describes, or doesn't start. No line is skipped or
+   guessed at.
+9. On every bench that's accepted, rules 1 to 7 hold, and no measurement ends my connection.
 
 ## Other rules that a user would notice
 
+- Each connection gets a meter of its own, fresh from power-on, with the one bench wired to it.
+  Settings and readings are gone when the connection closes.
+- A full buffer stops the scan with an error, and the scan doesn't count as completed.
+- The commands are a subset of SCPI, and copy no one model.
+- A steady signal is one whose peaks, hum included, stay within 20% of each other. Charge left over
+  from the previous channel spoils a hurried reading, but never moves the range.
+- A channel remembers one range, and a function with other ranges starts it from the top. That
+  includes repeating `CONF:TEMP`, which chooses a thermocouple, and then `TEMP:TRAN RTD`.
+- A new `FUNCtion` restores a channel's delay and averaging time, as `CONFigure` does.
+  `TEMPerature:TRANsducer` keeps them.
+- A running scan doesn't keep a silent connection open beyond an hour. A script that waits with
+  `FETCh?` or `*OPC?` keeps its meter.
+- Between triggers, leftover charge stays as the last conversion left it, though the relay is still
+  closed. So a pulse that has since ended can spoil the next sweep.
 - A command that isn't understood (errors -100 to -199) drops the rest of its line. One that's
   understood and refused doesn't. A line that's too long is dropped whole, with error -363.
 - The commands on one line happen at the same instant, apart from those that wait for the scan.
@@ -56,3 +60,12 @@
 - The last relay stays closed between triggers, and opens when the scan ends. One that hasn't closed
   by then never does.
 - A script that closes its sending side still gets answers that are due within ten minutes.
+- `EXT` follows channel 110 only if that's `volts square`. On any other bench, `INIT` or `READ?` with
+  a layer on `EXT` is error -221, ahead of any deadlock, and the last scan's readings stay.
+- A reading averages a probe's volts or ohms, and not its temperature. So a thermistor that swings
+  within one conversion reads colder than its mean temperature.
+- A peak is compared with its range to the nearest millionth of a volt or an ohm.
+- In a bench file, a channel is just its three digits, so `+101` and `101.0` are bad. A number may be
+  written as `.5`, `5.` or `5E-1`, and is read to about 16 digits. A period or a time constant is
+  checked against its limits before it's rounded.
+- A bad line gives one reason, however many faults it has, and doesn't wire its channel.
