@@ -6,7 +6,7 @@ test "each channel has a number of its own" {
 }
 
 test "a probe shows up as a voltage or a resistance" {
-  expect Channel.ice.source.volts(instant).mean.is_near(-943e-6, 1e-9)
-  expect Channel.bath.source.ohms(instant).mean.is_near(114.38, 0.01)
-  expect Channel.bath.source.volts(instant).mean == 0.0
+  expect ours.wiring(:ice).source.volts(instant).mean.is_near(-943e-6, 1e-9)
+  expect ours.wiring(:bath).source.ohms(instant).mean.is_near(114.38, 0.01)
+  expect ours.wiring(:bath).source.volts(instant).mean == 0.0
 }

@@ -35,7 +35,8 @@ pub fn get(meter: Meter, control: ChannelControl, parameters: [Text]) -> Text {
 pub fn labels(meter: Meter, parameters: [Text]) -> Text {
   (leading, listed) = channel_lists.split_last(parameters)
   values.expect_none(leading)
-  (listed else meter.config.scan_list).map(channel => "\"{channel.label}\"").join(",")
+  channels = listed else meter.config.scan_list
+  channels.map(channel => "\"{meter.bench.wiring(channel).label}\"").join(",")
 }
 
 // Prepares one sweep of the channels, with the usual settings. Before them may come a range, or for

@@ -1,3 +1,4 @@
+import ./bench { Wiring }
 import ./helpers { Script }
 
 test "a header may be short or long, in any case, but nothing between" {
@@ -91,6 +92,14 @@ test "a script can ask what's wired to a channel" {
   var script = Script()
   expect script.ask("ROUT:CHAN:LAB?;LAB? (@210,305)")
     == `"alkaline cell";"nothing","broken thermocouple"`
+}
+
+test "a meter plays the bench that it was given, before and after a reset" {
+  var script = Script.rewired(:cell, Wiring { source: :resistor(:steady(470.0)), label: "load" })
+  for _ in 0..2 {
+    expect script.ask("ROUT:CHAN:LAB? (@101,102)") == `"load","10 V reference"`
+    expect script.numbers("MEAS:FRES? (@101);*RST")[0].is_near(470.0, 0.05)
+  }
 }
 
 test "a second INIT is refused, and loses no reading" {

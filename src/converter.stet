@@ -1,6 +1,6 @@
 // The analog side of the meter, where settling, hum and noise get into a reading.
 import random
-import ./bench { Channel }
+import ./bench { Wiring }
 import ./ranging { Level, Range }
 import ./setup { Delay, Function, Mains, Setup }
 import ./waveforms { Summary, Window }
@@ -17,8 +17,8 @@ const counts_at_full_scale = 1e7
 pub type Value = number(F64) | overload
 
 // What a channel puts on the meter's input during a window, in volts or ohms.
-fn signal(channel: Channel, function: Function, window: Window) -> Summary {
-  source = channel.source
+fn signal(wiring: Wiring, function: Function, window: Window) -> Summary {
+  source = wiring.source
   if function.ladder() is :ohms and source is :voltage(_, _) {
     return bench.Source.open.ohms(window)  // A live source overpowers the test current.
   }
@@ -32,16 +32,16 @@ fn signal(channel: Channel, function: Function, window: Window) -> Summary {
   }
 }
 
-fn hum_amplitude(channel: Channel, function: Function, summary: Summary) -> F64 {
-  if function.ladder() is :ohms { summary.mean * channel.hum / test_volts } else { channel.hum }
+fn hum_amplitude(wiring: Wiring, function: Function, summary: Summary) -> F64 {
+  if function.ladder() is :ohms { summary.mean * wiring.hum / test_volts } else { wiring.hum }
 }
 
 // The signal's peak with its hum, which decides ranges and overloads. It leaves out the charge from
 // the previous channel, or a hurried scan would send the range up and down on every pass.
-pub fn level(channel: Channel, function: Function, window: Window) -> Level {
-  summary = signal(channel, function, window)
+pub fn level(wiring: Wiring, function: Function, window: Window) -> Level {
+  summary = signal(wiring, function, window)
   ranging.level_of(
-    max(summary.low.abs(), summary.high.abs()) + hum_amplitude(channel, function, summary)
+    max(summary.low.abs(), summary.high.abs()) + hum_amplitude(wiring, function, summary)
   )
 }
 
@@ -78,25 +78,25 @@ pub fn Converter.discharge(edit self) { @charge = 0.0 }
 // Takes one reading of a channel whose relay has been closed since `connected_at`.
 pub fn Converter.convert(
   edit self,
-  channel: Channel,
+  wiring: Wiring,
   setup: Setup,
   connected_at: Duration,
   window: Window,
 ) -> Value {
   // An out-of-range signal is always an overload, and a voltage or resistance in range never is.
   spec is_out_of_range =
-    ranging.is_overload(setup.ranger.range, level(channel, setup.function, window))
+    ranging.is_overload(setup.ranger.range, level(wiring, setup.function, window))
   claim if is_out_of_range { result is :overload }
   claim if not is_out_of_range and setup.function is not :temperature(_) { result is :number(_) }
 
   range = setup.ranger.range
-  measured = @digitize(@average_input(channel, setup, connected_at, window), range, setup.cycles)
-  if ranging.is_overload(range, level(channel, setup.function, window)) { return :overload }
+  measured = @digitize(@average_input(wiring, setup, connected_at, window), range, setup.cycles)
+  if ranging.is_overload(range, level(wiring, setup.function, window)) { return :overload }
   :temperature(probe) = setup.function else return :number(measured)
 
   // Neither averaging nor leftover charge may pull a probe that goes beyond its span back to a
   // plausible temperature.
-  Summary { low, high, .. } = signal(channel, setup.function, window)
+  Summary { low, high, .. } = signal(wiring, setup.function, window)
   if probe.celsius(low) is none or probe.celsius(high) is none { return :overload }
   :number(probe.celsius(measured) else return :overload)
 }
@@ -105,20 +105,20 @@ pub fn Converter.convert(
 // signal and its hum. Returns its mean over the window.
 fn Converter.average_input(
   edit self,
-  channel: Channel,
+  wiring: Wiring,
   setup: Setup,
   connected_at: Duration,
   window: Window,
 ) -> F64 {
-  summary = signal(channel, setup.function, window)
-  hum = hum_amplitude(channel, setup.function, summary)
+  summary = signal(wiring, setup.function, window)
+  hum = hum_amplitude(wiring, setup.function, summary)
     * waveforms.mean_of_sine(window, line_period(@mains))
 
   is_in_ohms = setup.function.ladder() is :ohms
   clamps = ranging.amount_of(ranging.ceiling(setup.ranger.range))
   old_charge = if is_in_ohms == @is_charge_in_ohms { @charge.clamp(-clamps, clamps) } else { 0.0 }
 
-  lag = time_constant(channel.source.ohms(window).mean)
+  lag = time_constant(wiring.source.ohms(window).mean)
   lags_waited = (window.start - max(connected_at, @charged_at)).float_seconds() / lag
   lags_averaged = window.length.float_seconds() / lag
   left_at_start = (-lags_waited).exp()

@@ -1,3 +1,5 @@
+import ./bench { Channel }
+
 fn on_range(function: Function, range: Range, cycles: F64 = 1.0) -> Setup {
   var setup = Setup(function)
   setup.ranger.range = range
@@ -12,7 +14,8 @@ fn Converter.measure(
   at: Duration,
   delay: Duration,
 ) -> Value {
-  @convert(channel, setup, at, Window { start: at + delay, length: setup.aperture(@mains) })
+  window = Window { start: at + delay, length: setup.aperture(@mains) }
+  @convert(bench.ours.wiring(channel), setup, at, window)
 }
 
 fn settled(channel: Channel, setup: Setup) -> Value {

@@ -1,10 +1,18 @@
 // Drives a meter by its commands, with no network.
+import ./bench { Channel, Wiring }
 import ./commands
 import ./meter { Meter }
 
 pub type Script { pub meter: Meter }
 
 pub fn Script.new() -> Script { Script { meter: Meter(50, seed: 1) } }
+
+// A meter on our bench, with one channel wired another way.
+pub fn Script.rewired(channel: Channel, wiring: Wiring) -> Script {
+  var wired = bench.ours
+  wired.wiring(channel) = wiring
+  Script { meter: Meter(50, seed: 1, wired) }
+}
 
 // Sends a line, and returns its answer without the newline.
 pub fn Script.ask(edit self, line: Str) -> Text {

@@ -1,7 +1,7 @@
 // One whole instrument. It has no clock, and does the work that's due when it's told the time.
 part sequence, rules, range_rules
 
-import ./bench { Channel }
+import ./bench { Bench, Channel, Wiring }
 import ./config { Config }
 import ./converter { Converter }
 import ./faults { Fault }
@@ -15,6 +15,7 @@ import ./triggers { Stage }
 import ./waveforms { Window }
 
 pub type Meter {
+  pub readonly bench: Bench,
   pub readonly elements: List<Element> = readout.usual_elements,
   pub readonly status: Status = Status(),
   pub readonly now: Duration = 0s,  // The time since power-on.
@@ -25,6 +26,9 @@ pub type Meter {
   run: Run? = none,
   flags_completion: Bool = false,  // Whether an *OPC is waiting for the scan to end.
 }
+  // Nothing rewires the bench, not even a reset.
+  claim every method except [running] { identical(@bench, old @bench) }
+
   // "Scan complete" shows exactly when the latest scan has taken all of its readings.
   claim shows_complete(@status.register(:operation).condition) == (@scan.next is none)
   claim every method except [running] {
@@ -49,7 +53,7 @@ pub type Meter {
 
   // A scan only moves a range if that channel's own signal calls for it.
   claim every method except [configure, reset, running] {
-    ranges_follow_signals(@config, old @config)
+    ranges_follow_signals(@bench, @config, old @config)
   }
 
   // Each phase has the relay and the range that it needs, and between scans no relay is closed.
@@ -66,7 +70,9 @@ pub type Meter {
     }
   }
 
-pub fn Meter.new(mains: Mains, seed: Int) -> Meter { Meter { converter: Converter(mains, seed) } }
+pub fn Meter.new(mains: Mains, seed: Int, take wired: Bench = bench.ours) -> Meter {
+  Meter { bench: wired, converter: Converter(mains, seed) }
+}
 
 pub fn Meter.mains(self) -> Mains { @converter.mains }
 

@@ -1,7 +1,7 @@
 // Compares a script's readings with a plain model of the bench, which samples each signal every
 // millisecond. It shares only the wiring table and the probes' curves with the meter.
 import math { tau }
-import ./bench { Channel }
+import ./bench { Channel, Wiring, ours }
 import ./converter
 import ./helpers { Script }
 import ./probes { Probe }
@@ -24,16 +24,16 @@ fn value_at(wave: Waveform, time: Duration) -> F64 {
   }
 }
 
-fn volts_at(channel: Channel, time: Duration) -> F64 {
-  match channel.source {
+fn volts_at(wiring: Wiring, time: Duration) -> F64 {
+  match wiring.source {
     :voltage(wave, _) => value_at(wave, time)
     :probe(:thermocouple, wave) => Probe.thermocouple.signal(value_at(wave, time))
     :probe(_, _) | :resistor(_) | :open => 0.0
   }
 }
 
-fn ohms_at(channel: Channel, time: Duration) -> F64 {
-  match channel.source {
+fn ohms_at(wiring: Wiring, time: Duration) -> F64 {
+  match wiring.source {
     :voltage(_, ohms) => ohms
     :resistor(wave) => value_at(wave, time)
     :probe(:thermocouple, _) => 10.0
@@ -49,23 +49,23 @@ table Input    | is_ohms: Bool {
   four_wire    | true
 }
 
-fn input_at(channel: Channel, input: Input, time: Duration) -> F64 {
-  if input.is_ohms and channel.source is :voltage(_, _) { return 1e10 }
+fn input_at(wiring: Wiring, input: Input, time: Duration) -> F64 {
+  if input.is_ohms and wiring.source is :voltage(_, _) { return 1e10 }
   match input {
-    :volts => volts_at(channel, time)
-    :thermocouple => volts_at(channel, time) + 1e-8 * ohms_at(channel, time)
-    :two_wire => ohms_at(channel, time) + 0.8
-    :four_wire => ohms_at(channel, time)
+    :volts => volts_at(wiring, time)
+    :thermocouple => volts_at(wiring, time) + 1e-8 * ohms_at(wiring, time)
+    :two_wire => ohms_at(wiring, time) + 0.8
+    :four_wire => ohms_at(wiring, time)
   }
 }
 
 // `hum` is an amplitude, and `peak` includes it.
 data Signal { mean: F64, hum: F64, peak: F64 }
 
-fn sampled(channel: Channel, input: Input, start: Duration, length: Duration) -> Signal {
-  samples = List.filled_by(length.ms(), ms => input_at(channel, input, start + 1ms * ms + 500us))
+fn sampled(wiring: Wiring, input: Input, start: Duration, length: Duration) -> Signal {
+  samples = List.filled_by(length.ms(), ms => input_at(wiring, input, start + 1ms * ms + 500us))
   mean = samples.sum() / F64(samples.size)
-  hum = if input.is_ohms { mean * channel.hum } else { channel.hum }
+  hum = if input.is_ohms { mean * wiring.hum } else { wiring.hum }
   largest = samples.map(sample => sample.abs()).max() else panic("no samples")
   Signal { mean, hum, peak: largest + hum }
 }
@@ -107,7 +107,7 @@ test "a voltage or a resistance is an overload exactly when its peak is out of r
         script.sleep(wait)
         _ = script.ask("CONF:{function} {range},(@{channel.number});:{function}:NPLC {cycles}")
         taken = script.read_settled()
-        signal = sampled(channel, input, taken.start, 20ms * cycles)
+        signal = sampled(ours.wiring(channel), input, taken.start, 20ms * cycles)
         if range != "AUTO" { expect taken.range == range.to_float() }
         if signal.peak > 1.2 * taken.range {
           expect taken.value == overload
@@ -133,9 +133,11 @@ test "a temperature is an overload exactly when the signal is out of range or be
       script.sleep(wait)
       _ = script.ask("CONF:TEMP {probe.keyword},(@{channel.number});:TEMP:NPLC {cycles}")
       taken = script.read_settled()
-      signal = sampled(channel, input, taken.start, 20ms * cycles)
-      samples =
-        List.filled_by(20 * cycles + 1, ms => input_at(channel, input, taken.start + 1ms * ms))
+      signal = sampled(ours.wiring(channel), input, taken.start, 20ms * cycles)
+      samples = List.filled_by(
+        20 * cycles + 1,
+        ms => input_at(ours.wiring(channel), input, taken.start + 1ms * ms),
+      )
       stays_in_span = samples.all(sample => probe.celsius(sample) is not none)
       if signal.peak <= 1.2 * highest_range and stays_in_span {
         celsius = probe.celsius(signal.mean) else panic("the mean is beyond its samples")
@@ -161,11 +163,11 @@ test "the peak that decides an overload is the largest swing either way, and the
   )
   window = Window { start: 1ms * Int(start_ms), length: 1ms * (1 + Int(extra_ms)) }
   for channel in Channel.all {
-    peak = sampled(channel, input, window.start, window.length).peak
+    peak = sampled(ours.wiring(channel), input, window.start, window.length).peak
 
     // The samples miss half a millisecond at each end, in which the sine generator moves 1.6 mV.
     missed = if channel is :sine_wave { 1.6e-3 } else if channel is :photocell { 2.7 } else { 0.0 }
-    found = ranging.amount_of(converter.level(channel, function, window))
+    found = ranging.amount_of(converter.level(ours.wiring(channel), function, window))
     expect found.is_near(peak, missed + 1e-6 + 1e-6 * peak)
   }
 }

@@ -110,7 +110,8 @@ fn Meter.hunt(edit self, must_settle: Bool, has_risen: Bool) {
   setup = @config.setup(channel)
   delay = if must_settle { converter.settling_delay(setup) } else { 0s }
   window = Window { start: @now + delay, length: setup.aperture(@mains()) }
-  range = setup.ranger.next_range(converter.level(channel, setup.function, window), has_risen)
+  level = converter.level(@bench.wiring(channel), setup.function, window)
+  range = setup.ranger.next_range(level, has_risen)
   if range == setup.ranger.range { return @enter(:settling(window), window.start) }
 
   phase = Phase.ranging(has_risen: range > setup.ranger.range)
@@ -124,8 +125,8 @@ fn Meter.store_reading(edit self, window: Window) {
   // A reading is what the converter made of its own channel, whose relay was closed throughout.
   claim if @scan.buffer.get(old @scan.buffer.size) is some(reading) {
     was_closed_during(old @relays, reading.channel, window)
-      and any Converter.convert(_, channel, _, _, averaged) returned value {
-        channel == reading.channel
+      and any Converter.convert(_, wiring, _, _, averaged) returned value {
+        identical(wiring, @bench.wiring(reading.channel))
           and averaged == window
           and identical(value, reading.measurement.value)
       }
@@ -133,12 +134,13 @@ fn Meter.store_reading(edit self, window: Window) {
 
   // It's on the range that the hunt found, and is an overload if the signal is out of that range.
   claim if @scan.buffer.get(old @scan.buffer.size) is some(reading) {
+    wiring = @bench.wiring(reading.channel)
     setup = @config.setup(reading.channel)
     Measurement { value, function, range, .. } = reading.measurement
-    is_out_of_range = ranging.is_overload(range, converter.level(reading.channel, function, window))
+    is_out_of_range = ranging.is_overload(range, converter.level(wiring, function, window))
     function == setup.function
       and range == setup.ranger.range
-      and has_found_range(reading.channel, setup, window)
+      and has_found_range(wiring, setup, window)
       and if is_out_of_range {
         value is :overload and (not setup.ranger.is_auto or range == setup.ranger.ladder.highest)
       } else {
@@ -148,7 +150,7 @@ fn Meter.store_reading(edit self, window: Window) {
 
   contact = @relays.contacts.last() else panic("no relay has closed")
   setup = @config.setup(contact.channel)
-  value = @converter.convert(contact.channel, setup, contact.closed_at, window)
+  value = @converter.convert(@bench.wiring(contact.channel), setup, contact.closed_at, window)
   if value is :overload { @status.raise(setup.function.overload_flag()) }
 
   time = window.start - @running().started_at

@@ -2,34 +2,34 @@
 import ./helpers { Script }
 
 // `peak` is the signal with its hum, worked out by hand, or none if it isn't steady.
-table Wiring | number: Int | function: Str | peak: F64? {
-  reference  | 102         | "VOLT"        | 10.0001
-  bridge     | 104         | "VOLT"        | 0.0027
-  supply     | 106         | "VOLT"        | 251.5
-  divider    | 107         | "VOLT"        | 1.205
-  electrode  | 108         | "VOLT"        | 0.197
-  pulses     | 110         | "VOLT"        | none
-  resistor   | 203         | "RES"         | 1103.9
-  megohm     | 206         | "FRES"        | 1.0034e6
-  open       | 210         | "RES"         | 1e10
+table Fixture | number: Int | function: Str | peak: F64? {
+  reference   | 102         | "VOLT"        | 10.0001
+  bridge      | 104         | "VOLT"        | 0.0027
+  supply      | 106         | "VOLT"        | 251.5
+  divider     | 107         | "VOLT"        | 1.205
+  electrode   | 108         | "VOLT"        | 0.197
+  pulses      | 110         | "VOLT"        | none
+  resistor    | 203         | "RES"         | 1103.9
+  megohm      | 206         | "FRES"        | 1.0034e6
+  open        | 210         | "RES"         | 1e10
 }
 
 type Few = Int where 1 <= it <= 3
 type Choice = Int where 0 <= it <= 3
-data Input { wiring: Wiring, range: Choice, cycles: Choice, is_hurried: Bool }
+data Input { fixture: Fixture, range: Choice, cycles: Choice, is_hurried: Bool }
 data Events { source: Choice, count: Few }
 
 data Request { inputs: List<Input>, arm: Events, trigger: Events, samples: Few }
   where 1 <= inputs.size <= 4
 
 // Returns the channels, in the order of the scan list.
-fn Script.prepare(edit self, request: Request) -> List<Wiring> {
-  var wirings = List<Wiring>()
-  for Input { wiring, range, cycles, is_hurried } in request.inputs {
-    wirings.push_unique(wiring)
-    list = "(@{wiring.number})"
-    _ = @ask("CONF:{wiring.function} {["AUTO", "MIN", "AUTO", "1"][range]},{list}")
-    _ = @ask("{wiring.function}:NPLC {[0.02, 0.3, 1.0, 10.0][cycles]},{list}")
+fn Script.prepare(edit self, request: Request) -> List<Fixture> {
+  var fixtures = List<Fixture>()
+  for Input { fixture, range, cycles, is_hurried } in request.inputs {
+    fixtures.push_unique(fixture)
+    list = "(@{fixture.number})"
+    _ = @ask("CONF:{fixture.function} {["AUTO", "MIN", "AUTO", "1"][range]},{list}")
+    _ = @ask("{fixture.function}:NPLC {[0.02, 0.3, 1.0, 10.0][cycles]},{list}")
     if is_hurried { _ = @ask("ROUT:CHAN:DEL 0,{list}") }
   }
 
@@ -39,10 +39,10 @@ fn Script.prepare(edit self, request: Request) -> List<Wiring> {
     )
   }
 
-  _ = @ask("ROUT:SCAN (@{wirings.map(wiring => "{wiring.number}").join(",")})")
+  _ = @ask("ROUT:SCAN (@{fixtures.map(fixture => "{fixture.number}").join(",")})")
   _ = @ask("SAMP:COUN {request.samples};:FORM:ELEM ARM,TRIG,CHAN,SAMP,READ,RANG,TIME")
   expect @errors() == []
-  wirings
+  fixtures
 }
 
 data Row { place: List<F64>, channel: F64, value: F64, range: F64, time: F64 }
@@ -74,15 +74,15 @@ fn Script.collect(edit self, interval: Duration) -> List<Row> {
 
 test "a scan keeps every rule, however it's set up" (request: Request, pace: Choice) {
   var script = Script()
-  wirings = script.prepare(request)
+  fixtures = script.prepare(request)
   rows = script.collect([37ms, 100ms, 1s, 1m][pace])
 
   var places = List<List<F64>>()
   for arm in 1..=request.arm.count {
     for trigger in 1..=request.trigger.count {
-      for wiring in wirings {
+      for fixture in fixtures {
         for sample in 1..=request.samples {
-          places.push([arm, trigger, wiring.number, sample].map(n => F64(n)))
+          places.push([arm, trigger, fixture.number, sample].map(n => F64(n)))
         }
       }
     }
@@ -98,9 +98,9 @@ test "a scan keeps every rule, however it's set up" (request: Request, pace: Cho
       == [row.channel]
   }
 
-  for wiring in wirings {
-    peak = wiring.peak else continue
-    own_rows = rows.filter(row => row.channel == F64(wiring.number))
+  for fixture in fixtures {
+    peak = fixture.peak else continue
+    own_rows = rows.filter(row => row.channel == F64(fixture.number))
     for row in own_rows {
       expect row.range == own_rows[0].range
       expect (row.value == 9.9e37) == (peak > 1.2 * row.range)
