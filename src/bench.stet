@@ -8,8 +8,6 @@ pub type Source =
   | probe(Probe, celsius: Waveform)
   | open
 
-pub const pulse_period = 2s
-
 // What's on one channel. `hum` is the peak voltage that it picks up from the power line.
 pub data Wiring { source: Source, hum: F64 = 0.0, label: Text = "" }
 
@@ -24,7 +22,7 @@ pub table Channel | number: Int | our_label: Str              | our_hum: F64 | o
   divider         | 107         | "voltage divider"           | 0.01         | :voltage(:steady(1.195), 5e3)
   electrode       | 108         | "pH electrode"              | 0.02         | :voltage(:steady(0.177), 1e7)
   sine_wave       | 109         | "sine generator"            | 1e-3         | :voltage(:sine(0.0, 5.0, 10s), 50.0)
-  pulses          | 110         | "pulse generator"           | 1e-3         | :voltage(:square(0.05, 8.0, pulse_period), 50.0)
+  pulses          | 110         | "pulse generator"           | 1e-3         | :voltage(:square(0.05, 8.0, 2s), 50.0)
   shunt           | 201         | "0.1 ohm shunt"             | 1e-4         | :resistor(:steady(0.1))
   ohms_100        | 202         | "100 ohm resistor"          | 1e-4         | :resistor(:steady(99.87))
   ohms_1k1        | 203         | "1.1 kohm resistor"         | 1e-4         | :resistor(:steady(1103.0))
@@ -61,6 +59,11 @@ pub data Bench { wirings: List<Wiring> } where wirings.size == Channel.all.size
 pub const ours = Bench { wirings: Channel.all.map(channel => channel.our_wiring()) }
 
 pub fn Bench.wiring(self, channel: Channel) -> edit Wiring { @wirings[Int(channel)] }
+
+// The time between the rising edges that the external trigger follows, or none if there are none.
+pub fn Bench.edge_period(self) -> Duration? {
+  if @wiring(:pulses).source is :voltage(:square(_, _, period), _) { period } else { none }
+}
 
 // Whether it stays exactly the same, apart from its hum.
 pub spec fn Source.is_constant(self) -> Bool {

@@ -1,5 +1,5 @@
 // The settings that a scan runs under, as they are after a reset.
-import ./bench { Channel }
+import ./bench { Bench, Channel }
 import ./scan { Count, Plan, ScanList }
 import ./setup { Setup }
 import ./triggers { Layer, Stage }
@@ -19,6 +19,10 @@ pub fn Config.layer(self, stage: Stage) -> edit Layer {
     :arm => @arm
     :trigger => @trigger
   }
+}
+
+pub fn Config.lacks_edges(self, wired: Bench) -> Bool {
+  @arm.lacks_edges(wired) or @trigger.lacks_edges(wired)
 }
 
 pub fn Config.plan(self) -> Plan {

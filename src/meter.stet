@@ -41,6 +41,9 @@ pub type Meter {
   claim if @run is not none { is_plan_for(@scan.plan, @config) }
   claim every method except [configure, reset, running] { has_same_settings(@config, old @config) }
 
+  // No scan waits for an edge that will never come.
+  claim if @run is not none { not needs_missing_edge(@config, @bench) }
+
   // Only a new scan, a reset or a removal takes anything from the buffer.
   claim every method except [initiate, run_scan, reset, remove_readings, running] {
     carries_on(@scan, old @scan)
@@ -132,7 +135,7 @@ pub fn Meter.set_elements(edit self, take elements: List<Element>) { @elements =
 
 // Starts a scan, with an empty buffer.
 pub fn Meter.initiate(edit self) {
-  claim fails == (old @run is not none)
+  claim fails == (old @run is not none or needs_missing_edge(old @config, @bench))
   claim if fails { identical(self, old self) }
   claim if succeeds { is_plan_for(@scan.plan, old @config) }
   claim if succeeds {
@@ -140,6 +143,7 @@ pub fn Meter.initiate(edit self) {
   }
 
   if @is_scanning() { fail Fault.init_ignored }
+  if @config.lacks_edges(@bench) { fail Fault.settings_conflict }
   @scan = Scan(@config.plan())
   @converter.discharge()
   @status.clear_conditions()
@@ -148,9 +152,11 @@ pub fn Meter.initiate(edit self) {
   @advance(@now)
 }
 
-// Runs a whole scan, or doesn't start one if it would need *TRG.
+// Runs a whole scan, or doesn't start one if it would need *TRG or an edge that can't come.
 pub fn Meter.run_scan(edit self) {
-  claim fails == (old @run is not none or needs_bus(old @config))
+  claim fails
+    == (old @run is not none or needs_bus(old @config) or needs_missing_edge(old @config, @bench))
+  claim if needs_missing_edge(old @config, @bench) { fails Fault.settings_conflict }
   claim if fails { identical(self, old self) }
   claim if succeeds {
     is_plan_for(@scan.plan, old @config) and is_done_or_full(@scan)
@@ -158,6 +164,7 @@ pub fn Meter.run_scan(edit self) {
 
   claim if succeeds { @run is none and @scan.buffer.size > 0 }
 
+  if @config.lacks_edges(@bench) { fail Fault.settings_conflict }
   for stage in Stage.all {
     if @config.layer(stage).source is :bus { fail stage.deadlock }
   }

@@ -14,6 +14,15 @@ spec fn needs_bus(config: Config) -> Bool {
   config.arm.source is :bus or config.trigger.source is :bus
 }
 
+spec fn needs_missing_edge(config: Config, wired: Bench) -> Bool {
+  (config.arm.source is :external or config.trigger.source is :external)
+    and not every channel: Channel {
+      if channel.number == 110 {
+        wired.wiring(channel).source is :voltage(:square(_, _, _), _)
+      }
+    }
+}
+
 // An automatic range is the meter's choice, so it isn't a setting.
 pub spec fn has_same_settings(now: Config, before: Config) -> Bool {
   identical(now, Config { ..before, setups: now.setups })

@@ -77,7 +77,7 @@ fn Meter.await_event(edit self, stage: Stage) {
   if layer.source is :immediate { return @accept_event(stage) }
   previous = @running().last_events[Int(stage)]
   if layer.is_overrun(@now, previous) { @status.raise(:timer_overrun) }
-  @enter(:waiting(stage), layer.next_event(@now, previous))
+  @enter(:waiting(stage), layer.next_event(@now, previous, @bench))
 }
 
 fn Meter.accept_event(edit self, stage: Stage) {

@@ -1,6 +1,6 @@
 // The two layers of the trigger model. Each waits for its event and then for its delay. The arm
 // layer then lets in some triggers, and the trigger layer starts a sweep of the scan list.
-import ./bench
+import ./bench { Bench }
 import ./faults { Fault }
 import ./scan { Count }
 import ./setup { Delay }
@@ -29,13 +29,23 @@ pub data Layer {
 
 // When a layer that starts to wait at `now` gets its event, or none if only *TRG can give it one.
 // `previous` is its last event, unless this will be the first of its count.
-pub fn Layer.next_event(self, now: Duration, previous: Duration?) -> Duration? {
+pub fn Layer.next_event(self, now: Duration, previous: Duration?, wired: Bench) -> Duration? {
+  proved require not @lacks_edges(wired)
+
   match @source {
     :immediate => now
     :bus => none
     :timer => if previous is some(time) { max(now, time + @interval) } else { now }
-    :external => now.round_down(bench.pulse_period) + bench.pulse_period
+    :external => {
+      period = wired.edge_period() else panic("the bench has no edges")
+      now.round_down(period) + period
+    }
   }
+}
+
+// Whether it would wait forever for an external trigger.
+pub fn Layer.lacks_edges(self, wired: Bench) -> Bool {
+  @source is :external and wired.edge_period() is none
 }
 
 // Whether the timer ran out while the meter was still busy. Its event is then late, but not lost.

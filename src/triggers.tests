@@ -1,3 +1,4 @@
+import ./bench { Wiring }
 import ./helpers { Script }
 
 // A meter that takes 3 ms to close a relay, no time to settle, and 20 ms for a reading.
@@ -40,6 +41,32 @@ test "the external trigger follows the pulse generator's rising edges" {
   // The third sample of each sweep straddles the falling edge.
   expect helpers.column(fields, 0).map(volts => volts.round())
     == [8.0, 8.0, 1.0, 0.0, 8.0, 8.0, 2.0, 0.0]
+}
+
+test "the external trigger keeps the period of whatever square wave is on channel 110" {
+  var script =
+    Script.rewired(:pulses, Wiring { source: :voltage(:square(-3.0, -1.0, 70_001us), 0.0) })
+  _ = script.ask("CONF:VOLT 10,(@101);:ROUT:CHAN:DEL 0;:{each("ARM", "TRIG")}:SOUR EXT;COUN 3")
+  expect script.times("READ?") == [0.073001, 0.140002, 0.210003]
+}
+
+test "a scan that needs an edge is refused, unless channel 110 has a square wave of volts" {
+  source: bench.Source = each(
+    :open,
+    :voltage(:steady(5.0), 0.0),
+    :voltage(:sine(0.0, 5.0, 1s), 0.0),
+    :resistor(:square(1.0, 5.0, 1s)),
+    :probe(:thermocouple, :square(1.0, 5.0, 1s)),
+  )
+  (external, other) = each(("ARM", "TRIG"), ("TRIG", "ARM"))
+  var script = Script.rewired(:pulses, Wiring { source })
+  _ = script.ask("READ?;:{external}:SOUR EXT;:{other}:SOUR {each("IMM", "BUS", "EXT")}")
+  expect script.errors() == []
+  expect script.ask("{each("INIT", "READ?")};:DATA:POIN?;:STAT:OPER:COND?") == "1;256"
+  expect script.errors() == [-221]
+
+  // Measuring restores the immediate trigger, so it needs no edge.
+  expect script.numbers("MEAS:VOLT? (@101)")[0].is_near(1.5624, 2e-4)
 }
 
 test "waiting for a scan that needs *TRG is an error, and not a hang" {
