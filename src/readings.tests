@@ -21,6 +21,8 @@ fn value_at(wave: Waveform, time: Duration) -> F64 {
     } else {
       low
     }
+    :decay(start, end, time_constant) =>
+      end + (start - end) * (-time.float_seconds() / time_constant.float_seconds()).exp()
   }
 }
 
@@ -182,6 +184,17 @@ test "a swing below the range is an overload, though the wave starts within it" 
 test "a swing beyond a probe's span is an overload, though its mean is within it" {
   var script = Script()
   expect script.ask("CONF:TEMP TC,(@109);:TRIG:DEL 4.983;:READ?") == "+9.90000000E+37,4.990000,109"
+}
+
+test "a decay counts from power-on, and a reset doesn't restart it" {
+  var script = Script.rewired(:cell, Wiring { source: :voltage(:decay(10.0, 0.0, 2s), 0.0) })
+  script.sleep(2s)
+  expect script.numbers("*RST;MEAS:VOLT?")[0].is_near(10.0 * (-2.027 / 2.0).exp(), 1e-3)
+}
+
+test "a decay that starts out of range is an overload, though its mean is within it" {
+  var script = Script.rewired(:cell, Wiring { source: :voltage(:decay(10.0, 0.0, 20ms), 0.0) })
+  expect script.numbers("CONF:VOLT 1;:VOLT:NPLC 100;:READ?")[0] == overload
 }
 
 fn deviation(readings: [F64]) -> F64 {

@@ -5,6 +5,7 @@ pub type Waveform =
   | steady(F64)
   | sine(middle: F64, amplitude: F64, period: Duration)
   | square(low: F64, high: F64, period: Duration)  // It's high for the first half of each period.
+  | decay(start: F64, end: F64, time_constant: Duration)
 
 // The stretch of time over which a conversion averages.
 pub data Window { start: Duration, length: Duration } where length > 0s
@@ -39,6 +40,16 @@ pub fn Waveform.over(self, window: Window) -> Summary {
       share_high = (cycles_high(to) - cycles_high(from)) / (to - from)
       Summary { mean: low + (high - low) * share_high, low, high }
     }
+    :decay(start, end, time_constant) => {
+      gap = (start - end) * (-ratio(window.start, time_constant)).exp()
+      length = ratio(window.length, time_constant)
+      (first, last) = (end + gap, end + gap * (-length).exp())
+      Summary {
+        mean: end + gap * mean_of_decay(length),
+        low: min(first, last),
+        high: max(first, last),
+      }
+    }
   }
 }
 
@@ -48,10 +59,15 @@ pub fn mean_of_sine(window: Window, period: Duration) -> F64 {
   ((tau * from).cos() - (tau * to).cos()) / (tau * (to - from))
 }
 
+// The mean of a decay from 1 to 0, over a `length` in time constants, however short.
+pub fn mean_of_decay(length: F64) -> F64 { -(-length).expm1() / length }
+
+fn ratio(time: Duration, unit: Duration) -> F64 { time.float_seconds() / unit.float_seconds() }
+
 // The window's ends, in periods since the start of the period that it begins in.
 fn cycles(window: Window, period: Duration) -> (F64, F64) {
-  from = (window.start - window.start.round_down(period)).float_seconds() / period.float_seconds()
-  (from, from + window.length.float_seconds() / period.float_seconds())
+  from = ratio(window.start - window.start.round_down(period), period)
+  (from, from + ratio(window.length, period))
 }
 
 fn passes(from: F64, to: F64, phase: F64) -> Bool { from <= phase <= to or phase + 1.0 <= to }

@@ -21,3 +21,20 @@ test "a window that ends on a square wave's edge doesn't cross it" {
     expect wave.over(Window { start: 2s - length, length }) == Summary.constant(0.0)
   }
 }
+
+test "a decay's summary agrees with sampling it, as it rises or falls" (
+  start_ms: u8,
+  extra_ms: u8,
+) {
+  (start, end) = each((9.0, -1.0), (2.0, 4.0))
+  samples = List.filled_by(10 * (Int(extra_ms) + 1), i => {
+    ms = F64(start_ms) + (F64(i) + 0.5) / 10.0
+    end + (start - end) * (-ms / 100.0).exp()
+  })
+
+  window = Window { start: 1ms * Int(start_ms), length: 1ms * (Int(extra_ms) + 1) }
+  summary = Waveform.decay(start, end, 100ms).over(window)
+  expect summary.mean.is_near(samples.sum() / F64(samples.size), 1e-5)
+  expect summary.low.is_near(samples.min() else panic("no samples"), 0.005)
+  expect summary.high.is_near(samples.max() else panic("no samples"), 0.005)
+}
