@@ -9,7 +9,13 @@ pub data BadLines { lines: List<BadLine> }
 // What a channel has if no line wires it.
 const unlisted = bench.ours.wiring(:unused)
 
-pub fn parse(text: Str) -> Bench { assemble(text.lines().map(line => bench_lines.parse(line))) }
+pub fn parse(contents: Str) -> Bench {
+  assemble(contents.lines().map(line => bench_lines.parse(line)))
+}
+
+pub fn text(wired: Bench) -> Text {
+  Channel.all.map(channel => "{bench_lines.text(channel, wired.wiring(channel))}\n").join("")
+}
 
 spec fn wires(line: Line, channel: Channel) -> Bool { line is :wires(own, _) and own == channel }
 

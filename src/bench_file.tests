@@ -1,7 +1,7 @@
 import ./bench { Wiring }
 
-fn bad_numbers(text: Str) -> List<Int> {
-  _ = parse(text) catch bad { return bad.lines.map(line => line.number) }
+fn bad_numbers(contents: Str) -> List<Int> {
+  _ = parse(contents) catch bad { return bad.lines.map(line => line.number) }
   []
 }
 
@@ -31,4 +31,47 @@ test "only a good line takes its channel" {
   expect parse("210 open\n\n210 open") fails BadLines {
     lines: [BadLine { number: 3, reason: "line 1 already wired 210" }],
   }
+}
+
+test "our bench prints as thirty lines in order, which load as the same bench" {
+  lines = text(bench.ours).lines().map(line => copy line)
+  expect lines.map(line => line.cut(' ').0.to_int() else 0) == Channel.all.map(each => each.number)
+  expect lines[7] == `108 volts steady 0.177 hum=0.02 source=10000000 label="pH electrode"`
+  expect lines[24] == `305 open hum=0.05 label="broken thermocouple"`
+  expect parse(text(bench.ours)) == bench.ours
+}
+
+// From 0 to 1, with all of a float's digits.
+fn share(bits: u64) -> F64 {
+  F64(Int((bits *% 0x9e37_79b9_7f4a_7c15) >> 11)) / F64(1 << 53)
+}
+
+test "any bench that loads prints as text that loads as the same bench" (
+  a: u64,
+  b: u64,
+  c: u64,
+  label: List<u8>,
+) {
+  scale = each("e-320", "e-9", "")
+  (middle, swing) = ("{500.0 + 100.0 * share(a)}{scale}", "{1.0 + 400.0 * share(b)}{scale}")
+  seconds = 0.001 + 86_399.0 * share(c).powi(8)
+  printable =
+    label.map(byte => 32 + byte % 95).filter(byte => byte != '"').first_items(40).utf8_lossy()
+  var contents = "101 volts steady -{middle} source={swing}\n102 open\n", at = 2
+  for kind in ["volts", "ohms", "tc", "rtd", "thermistor"] {
+    for signal in [
+      "steady {middle}",
+      "sine {middle} {swing} {seconds}",
+      "square {swing} {middle} {seconds}",
+      "decay {middle} {swing} {seconds}",
+    ] {
+      contents.add(
+        "{Channel.all[at].number} {kind} {signal} hum={share(a)} label=\"{printable}\"\n"
+      )
+      at += 1
+    }
+  }
+
+  wired = parse(contents)
+  expect parse(text(wired)) == wired
 }

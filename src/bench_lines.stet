@@ -158,3 +158,32 @@ fn seconds(name: Str, word: Str) -> Duration {
 fn unexpected(found: Str, expected: Str) -> Mistake {
   Mistake { reason: "expected {expected}, but found {quoted_line(found)}" }
 }
+
+// Numbers have all the digits that they need to be read back exactly.
+pub fn text(channel: Channel, wiring: Wiring) -> Text {
+  var line = "{channel.number} {source_text(wiring.source)}"
+  if wiring.hum > 0.0 { line.add(" hum={wiring.hum}") }
+  if wiring.source is :voltage(_, ohms) and ohms > 0.0 { line.add(" source={ohms}") }
+  if not wiring.label.is_empty() { line.add(" label=\"{wiring.label}\"") }
+  line
+}
+
+fn source_text(source: Source) -> Text {
+  match source {
+    :voltage(wave, _) => "volts {signal_text(wave)}"
+    :resistor(wave) => "ohms {signal_text(wave)}"
+    :probe(:thermocouple, wave) => "tc {signal_text(wave)}"
+    :probe(:rtd, wave) => "rtd {signal_text(wave)}"
+    :probe(:thermistor, wave) => "thermistor {signal_text(wave)}"
+    :open => "open"
+  }
+}
+
+fn signal_text(wave: Waveform) -> Text {
+  match wave {
+    :steady(value) => "steady {value}"
+    :sine(middle, amplitude, period) => "sine {middle} {amplitude} {period.float_seconds()}"
+    :square(low, high, period) => "square {low} {high} {period.float_seconds()}"
+    :decay(start, end, tau) => "decay {start} {end} {tau.float_seconds()}"
+  }
+}
