@@ -123,7 +123,7 @@ fn Converter.average_input(
   lags_averaged = window.length.float_seconds() / lag
   left_at_start = (-lags_waited).exp()
   left_at_end = (-lags_waited - lags_averaged).exp()
-  left_on_average = (left_at_start - left_at_end) / lags_averaged
+  left_on_average = left_at_start * waveforms.mean_of_decay(lags_averaged)
 
   @charge = mix(summary.mean, old_charge, left_at_end).clamp(-clamps, clamps)
   @is_charge_in_ohms = is_in_ohms

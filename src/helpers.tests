@@ -1,7 +1,9 @@
 // Drives a meter by its commands, with no network.
 import ./bench { Channel, Wiring }
+import ./bench_file
 import ./commands
 import ./meter { Meter }
+import ./setup { Mains }
 
 pub type Script { pub meter: Meter }
 
@@ -12,6 +14,11 @@ pub fn Script.rewired(channel: Channel, wiring: Wiring) -> Script {
   var wired = bench.ours
   wired.wiring(channel) = wiring
   Script { meter: Meter(50, seed: 1, wired) }
+}
+
+// A meter on the bench that a file describes.
+pub fn Script.wired(contents: Str, mains: Mains = 50) -> Script {
+  Script { meter: Meter(mains, seed: 1, bench_file.parse(contents)) }
 }
 
 // Sends a line, and returns its answer without the newline.

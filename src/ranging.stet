@@ -4,7 +4,9 @@
 pub type Range = Int where -1 <= it <= 8
 
 // The size of a signal at its peak, in millionths of a volt or of an ohm.
-pub type Level = Int where 0 <= it <= 100_000_000_000_000_000
+pub type Level = Int where 0 <= it <= max_level
+
+const max_level = 100_000_000_000_000_000
 
 pub table full_scale(range: Range) -> Level {
   -1   => 100_000
@@ -35,7 +37,11 @@ pub fn is_overload(range: Range, level: Level) -> Bool {
   level > ceiling(range)
 }
 
+claim every range: Range { is_overload(range, max_level) }
+
+// A cold thermistor has up to 5e21 Ω. Beyond `max_level`, every range treats all peaks alike.
 pub fn level_of(peak: F64) -> Level {
+  if peak > amount_of(max_level) { return max_level }
   Level((peak * 1e6).round().to_int() else panic("a peak isn't a number"))
 }
 

@@ -1,5 +1,5 @@
 // How a quantity on the bench changes with time. Times count from the meter's power-on.
-import math { tau }
+import math { pi, tau }
 
 pub type Waveform =
   | steady(F64)
@@ -34,11 +34,10 @@ pub fn Waveform.over(self, window: Window) -> Summary {
       }
     }
     :square(low, high, period) => {
-      (from, to) = cycles(window, period)
-      if to <= 0.5 { return Summary.constant(high) }
-      if from >= 0.5 and to <= 1.0 { return Summary.constant(low) }
-      share_high = (cycles_high(to) - cycles_high(from)) / (to - from)
-      Summary { mean: low + (high - low) * share_high, low, high }
+      share = share_high(window, period)
+      if share == 1.0 { return Summary.constant(high) }
+      if share == 0.0 { return Summary.constant(low) }
+      Summary { mean: low + (high - low) * share, low, high }
     }
     :decay(start, end, time_constant) => {
       gap = (start - end) * (-ratio(window.start, time_constant)).exp()
@@ -53,10 +52,11 @@ pub fn Waveform.over(self, window: Window) -> Summary {
   }
 }
 
-// The mean of a sine wave of amplitude 1, which is 0 over any whole number of periods.
+// The mean of a sine wave of amplitude 1, which is 0 over any whole number of periods. As a
+// difference of two cosines, it would lose half its digits over a short part of a slow wave.
 pub fn mean_of_sine(window: Window, period: Duration) -> F64 {
-  (from, to) = cycles(window, period)
-  ((tau * from).cos() - (tau * to).cos()) / (tau * (to - from))
+  half_angle = pi * ratio(window.length, period)
+  (tau * cycles(window, period).0 + half_angle).sin() * (half_angle.sin() / half_angle)
 }
 
 // The mean of a decay from 1 to 0, over a `length` in time constants, however short.
@@ -72,4 +72,13 @@ fn cycles(window: Window, period: Duration) -> (F64, F64) {
 
 fn passes(from: F64, to: F64, phase: F64) -> Bool { from <= phase <= to or phase + 1.0 <= to }
 
-fn cycles_high(elapsed: F64) -> F64 { elapsed.floor() / 2.0 + min(elapsed - elapsed.floor(), 0.5) }
+// It counts in integers, so a window that ends on an edge doesn't cross it.
+fn share_high(window: Window, period: Duration) -> F64 {
+  high = half_micros_high(window.end(), period) - half_micros_high(window.start, period)
+  F64(high) / F64(2 * window.length.micros())
+}
+
+fn half_micros_high(until: Duration, period: Duration) -> Int {
+  whole_periods = until.round_down(period)
+  (whole_periods + min((until - whole_periods) * 2, period)).micros()
+}

@@ -22,6 +22,22 @@ test "a window that ends on a square wave's edge doesn't cross it" {
   }
 }
 
+test "a square wave's edges are exact, whatever its period" {
+  for half_ms in 1..40 {
+    half = 1ms * half_ms
+    wave = Waveform.square(0.0, 8.0, half * 2)
+    for micros in 1..1000 {
+      length = 1us * micros
+      expect wave.over(Window { start: half - length, length }) == Summary.constant(8.0)
+      expect wave.over(Window { start: half * 2 - length, length }) == Summary.constant(0.0)
+    }
+  }
+
+  // An odd period's falling edge is halfway through a microsecond.
+  expect Waveform.square(0.0, 8.0, 1001us).over(Window { start: 500us, length: 1us })
+    == Summary { mean: 4.0, low: 0.0, high: 8.0 }
+}
+
 test "a decay's summary agrees with sampling it, as it rises or falls" (
   start_ms: u8,
   extra_ms: u8,
