@@ -76,7 +76,7 @@ const thermocouple_ohms = 10.0
 pub fn Source.volts(self, window: Window) -> Summary {
   match self {
     :voltage(volts, _) => volts.over(window)
-    :probe(:thermocouple, celsius) => probe_signal(:thermocouple, celsius.over(window))
+    :probe(:thermocouple, celsius) => probe_signal(:thermocouple, celsius, window)
     :probe(_, _) | :resistor(_) | :open => Summary.constant(0.0)
   }
 }
@@ -87,13 +87,20 @@ pub fn Source.ohms(self, window: Window) -> Summary {
     :voltage(_, ohms) => Summary.constant(ohms)
     :resistor(ohms) => ohms.over(window)
     :probe(:thermocouple, _) => Summary.constant(thermocouple_ohms)
-    :probe(probe, celsius) => probe_signal(probe, celsius.over(window))
+    :probe(probe, celsius) => probe_signal(probe, celsius, window)
     :open => Summary.constant(leakage_ohms)
   }
 }
 
-fn probe_signal(probe: Probe, celsius: Summary) -> Summary {
-  cold = probe.signal(celsius.low)
-  hot = probe.signal(celsius.high)
-  Summary { mean: probe.signal(celsius.mean), low: min(cold, hot), high: max(cold, hot) }
+fn probe_signal(probe: Probe, celsius: Waveform, window: Window) -> Summary {
+  summary = celsius.over(window)
+  cold = probe.signal(summary.low)
+  hot = probe.signal(summary.high)
+  mean = if probe is :thermocouple {
+    probe.signal(summary.mean)  // Its curve is a straight line.
+  } else {
+    celsius.mean_through(window, degrees => probe.signal(degrees))
+  }
+
+  Summary { mean, low: min(cold, hot), high: max(cold, hot) }
 }

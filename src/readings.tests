@@ -186,6 +186,31 @@ test "a swing beyond a probe's span is an overload, though its mean is within it
   expect script.ask("CONF:TEMP TC,(@109);:TRIG:DEL 4.983;:READ?") == "+9.90000000E+37,4.990000,109"
 }
 
+// The mean over a window, from 20,000 samples.
+fn finely_sampled(wiring: Wiring, input: Input, start: Duration, length: Duration) -> F64 {
+  step = length / 20_000
+  List.filled_by(20_000, i => input_at(wiring, input, start + step * i + step / 2)).sum() / 20_000.0
+}
+
+test "a probe that swings within a conversion gives the mean of its resistance" {
+  kind = each("rtd", "thermistor")
+  signal = each(
+    "square 0 100 0.006",
+    "sine 40 80 0.007",
+    "sine 700 790 0.031",
+    "sine 700 790 1.4",
+    "decay 1500 -90 0.2",
+    "decay -90 1500 1",
+    "decay 0 20 86400",
+  )
+  var script = Script.wired("101 {kind} {signal}")
+  _ = script.ask("CONF:FRES (@101);:FRES:NPLC {each(2, 10)}")
+  taken = script.read_settled()
+  length = script.meter.now - taken.start
+  mean = finely_sampled(script.meter.bench.wiring(:cell), :four_wire, taken.start, length)
+  expect taken.value.is_near(mean, 1e-5 * taken.range + 1e-5 * mean)
+}
+
 test "a decay counts from power-on, and a reset doesn't restart it" {
   var script = Script.rewired(:cell, Wiring { source: :voltage(:decay(10.0, 0.0, 2s), 0.0) })
   script.sleep(2s)

@@ -52,6 +52,54 @@ pub fn Waveform.over(self, window: Window) -> Summary {
   }
 }
 
+// These are short enough for a thermistor's curve, as far as the highest range can read it.
+const sine_step = 1.0 / 64.0    // In periods.
+const first_decay_step = 0.002  // In time constants.
+
+// The mean of a curve of the wave, which isn't the curve of its mean unless it's a straight line.
+pub fn Waveform.mean_through(self, window: Window, curve: fn(F64) -> F64) -> F64 {
+  match self {
+    :steady(value) => curve(value)
+    :sine(middle, amplitude, period) =>
+      mean_over_phases(window, period, phase => curve(middle + amplitude * (tau * phase).sin()))
+    :square(low, high, period) => {
+      share = share_high(window, period)
+      curve(low) * (1.0 - share) + curve(high) * share
+    }
+    :decay(start, end, time_constant) => {
+      gap = (start - end) * (-ratio(window.start, time_constant)).exp()
+      length = ratio(window.length, time_constant)
+      integral(0.0, length, first_decay_step, 0.4, at => curve(end + gap * (-at).exp())) / length
+    }
+  }
+}
+
+// `f` is a curve of a sine wave, so its rise from trough to crest has half of a period's area.
+fn mean_over_phases(window: Window, period: Duration, f: fn(F64) -> F64) -> F64 {
+  (from, to) = cycles(window, period)
+  whole = (to - from).floor()
+  var area = integral(from, to - whole, sine_step, 0.0, f)
+  if whole > 0.0 {
+    area += 2.0 * whole * integral(-0.25, 0.25, sine_step, 0.0, f)
+  }
+
+  area / (to - from)
+}
+
+// By Gauss's three-point rule. Each step is `step`, plus `growth` times its distance from `from`.
+fn integral(from: F64, to: F64, step: F64, growth: F64, f: fn(F64) -> F64) -> F64 {
+  var left = from, area = 0.0
+  while left < to {
+    right = min(left + step + growth * (left - from), to)
+    (middle, offset) = ((left + right) / 2.0, (right - left) * 0.15.sqrt())
+    area += (right - left) * (5.0 * f(middle - offset) + 8.0 * f(middle) + 5.0 * f(middle + offset))
+      / 18.0
+    left = right
+  }
+
+  area
+}
+
 // The mean of a sine wave of amplitude 1, which is 0 over any whole number of periods. As a
 // difference of two cosines, it would lose half its digits over a short part of a slow wave.
 pub fn mean_of_sine(window: Window, period: Duration) -> F64 {

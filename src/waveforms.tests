@@ -38,6 +38,23 @@ test "a square wave's edges are exact, whatever its period" {
     == Summary { mean: 4.0, low: 0.0, high: 8.0 }
 }
 
+// Such a curve is as steep as a thermistor's at the top of the highest range.
+test "the mean of a curve agrees with sampling, however much of the wave the window holds" {
+  length = each(333us, 1ms, 3700us, 20ms, 4s)
+  (start, is_sine) = (each(0us, 600us), each(true, false))
+  samples = List.filled_by(400_000, i => {
+    // Both waves repeat or have ended by 40 ms, so a hundredth of the longest window is enough.
+    ms = F64(start.micros()) / 1000.0 + (F64(i) + 0.5) / 400.0 * min(length, 40ms).float_seconds()
+    (if is_sine { -100.0 + 100.0 * (tau * ms).sin() } else { 100.0 * (-ms).exp() - 100.0 }).exp()
+  })
+
+  share = if length == 4s and not is_sine { 0.01 } else { 1.0 }
+  expected = share * samples.sum() / F64(samples.size)
+  wave: Waveform = if is_sine { :sine(-100.0, 100.0, 1ms) } else { :decay(0.0, -100.0, 1ms) }
+  found = wave.mean_through(Window { start, length }, value => value.exp())
+  expect found.is_near(expected, 1e-6)
+}
+
 test "a decay's summary agrees with sampling it, as it rises or falls" (
   start_ms: u8,
   extra_ms: u8,
