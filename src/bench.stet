@@ -92,6 +92,13 @@ pub fn Source.ohms(self, window: Window) -> Summary {
   }
 }
 
+// Whether it's this kind of probe, and gets too hot or too cold for it.
+pub fn Source.leaves_span(self, probe: Probe, window: Window) -> Bool {
+  :probe(own, celsius) = self else return false
+  Summary { low, high, .. } = celsius.over(window)
+  own == probe and (low < probe.coldest or high > probe.hottest)
+}
+
 fn probe_signal(probe: Probe, celsius: Waveform, window: Window) -> Summary {
   summary = celsius.over(window)
   cold = probe.signal(summary.low)

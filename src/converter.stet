@@ -25,8 +25,15 @@ fn signal(wiring: Wiring, function: Function, window: Window) -> Summary {
 
   match function {
     :voltage => source.volts(window)
-    :temperature(:thermocouple) =>
-      source.volts(window).plus(open_check_amps * source.ohms(window).mean)
+    :temperature(:thermocouple) => {
+      // No source varies in both.
+      (volts, ohms) = (source.volts(window), source.ohms(window))
+      Summary {
+        mean: volts.mean + open_check_amps * ohms.mean,
+        low: volts.low + open_check_amps * ohms.low,
+        high: volts.high + open_check_amps * ohms.high,
+      }
+    }
     :resistance | :temperature(:thermistor) => source.ohms(window).plus(lead_ohms)
     :four_wire | :temperature(:rtd) => source.ohms(window)
   }
@@ -94,8 +101,9 @@ pub fn Converter.convert(
   if ranging.is_overload(range, level(wiring, setup.function, window)) { return :overload }
   :temperature(probe) = setup.function else return :number(measured)
 
-  // Neither averaging nor leftover charge may pull a probe that goes beyond its span back to a
-  // plausible temperature.
+  // Averaging, leftover charge and the leads mustn't pull a probe that goes beyond its span back to
+  // a plausible temperature.
+  if wiring.source.leaves_span(probe, window) { return :overload }
   Summary { low, high, .. } = signal(wiring, setup.function, window)
   if probe.celsius(low) is none or probe.celsius(high) is none { return :overload }
   :number(probe.celsius(measured) else return :overload)

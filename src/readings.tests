@@ -211,6 +211,28 @@ test "a probe that swings within a conversion gives the mean of its resistance" 
   expect taken.value.is_near(mean, 1e-5 * taken.range + 1e-5 * mean)
 }
 
+// Its leads, or the current that checks for a break, could take its signal back within the span.
+test "a probe that's just beyond its span is an overload, and one that's just within it isn't" {
+  (kind, keyword, inside, outside) = each(
+    ("tc", "TC", -49.9, -50.001),
+    ("tc", "TC", 1199.9, 1200.001),
+    ("rtd", "RTD", 849.9, 850.001),
+    ("thermistor", "THER", -39.9, -40.001),
+    ("thermistor", "THER", 124.9, 125.05),
+  )
+  var script = Script.wired(
+    "101 {kind} steady {inside}\n102 {kind} square {min(outside, 20.0)} {max(outside, 20.0)} 0.001"
+  )
+  expect script.numbers("MEAS:TEMP? {keyword},(@101)")[0].is_near(inside, 0.15)
+  expect script.numbers("MEAS:TEMP? {keyword},(@102)") == [overload]
+}
+
+// On average it gives 40 mV, which is about 1000 °C, but its peak is twice that.
+test "a loose contact that's read as a thermocouple is judged by its peak" {
+  var script = Script.wired("101 ohms square 10 8e6 0.002")
+  expect script.numbers("CONF:TEMP TC;:ROUT:CHAN:DEL 1;:READ?")[0] == overload
+}
+
 test "a decay counts from power-on, and a reset doesn't restart it" {
   var script = Script.rewired(:cell, Wiring { source: :voltage(:decay(10.0, 0.0, 2s), 0.0) })
   script.sleep(2s)
