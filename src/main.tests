@@ -1,6 +1,8 @@
 // These tests run the real main on a simulated network and clock.
 import tasks
-import server/scenarios { checkpoint, send_sigterm, wait, write_bytes }
+import server/scenarios {
+  CommandResult, checkpoint, run_command, send_sigterm, wait, write_bytes, write_file,
+}
 
 fn with_server(scenario: fn()) {
   scenarios.run(main, settings: ["--listen", "127.0.0.1:8090"], scenario)
@@ -160,5 +162,135 @@ test "a meter lasts through an hour's silence and no more, wherever it falls" wi
 
     // If the server has closed the connection, this opens a new one.
     expect send("a", "SAMP:COUN?\n") == count
+  })
+}
+
+const lab = """
+  # Cooling lab
+  101 volts steady 3.3 hum=0.01 label="logic #1, 3.3 V"
+  102 volts decay 10 0 2    # a capacitor
+  103 volts steady 1.19 hum=0.02
+  301 ohms steady 470
+  110 volts square 0 5 0.5 source=50
+  201 tc decay 90 22 300
+  202 thermistor steady -150
+  """
+
+fn with_bench(contents: Str, scenario: fn()) {
+  scenarios.run(
+    main,
+    settings: ["--listen", "127.0.0.1:8090", "--bench", "lab.txt"],
+    files: [("lab.txt", contents.bytes)],
+    scenario,
+  )
+}
+
+fn numbers(connection: Str, query: Str) -> List<F64> {
+  answer = write_bytes(connection, "{query}\n", 10s).bytes().utf8_lossy()
+  answer.trim().split(',').map(field => field.to_float() else panic("an answer isn't a number"))
+}
+
+test "the meter plays the signals and labels in a teacher's file" with scenarios {
+  with_bench(lab, () => {
+    expect numbers("a", "MEAS:VOLT? (@101)")[0].is_near(3.3, 1e-3)
+    expect send("a", "ROUT:CHAN:LAB? (@101,102,104)\n") == "\"logic #1, 3.3 V\",\"\",\"nothing\"\n"
+    expect numbers("a", "MEAS:RES? (@301)")[0].is_near(470.8, 0.05)
+    expect numbers("a", "MEAS:FRES? (@301,302)") is [ohms, open]
+      and ohms.is_near(470.0, 0.05)
+      and open == 9.9e37
+  })
+}
+
+test "each script's capacitor discharges from when it connects" with scenarios {
+  with_bench(lab, () => {
+    _ = simulate(only: [], () => tasks.map_index(3, i => {
+      _ = tasks.sleep(1500ms * i)
+      rows = numbers(
+        "student-{i}",
+        "CONF:VOLT (@102);:TRIG:SOUR TIM;TIM 2;COUN 4;:FORM:ELEM READ,RANG;:READ?",
+      )
+      expect rows.chunks(2).map(row => row[1]) == [10.0, 10.0, 10.0, 1.0]
+      expect 9.3 < rows[0] < 9.9
+      for at in [2, 4, 6] { expect 0.36 < rows[at] / rows[at - 2] < 0.38 }
+    }))
+  })
+}
+
+test "a wired signal's hum counts toward its peak" with scenarios {
+  with_bench(lab, () => {
+    expect send("a", "MEAS:VOLT? 1,(@103)\n") == "+9.90000000E+37\n"
+    rows = numbers("a", "CONF:VOLT (@103);:SAMP:COUN 20;:FORM:ELEM READ,RANG;:READ?")
+    expect rows.size == 40
+      and rows.chunks(2).all(row => row[0].is_near(1.19, 1e-3) and row[1] == 10.0)
+  })
+}
+
+test "a wired probe gives its temperature, or an overload beyond its span" with scenarios {
+  with_bench(lab, () => {
+    expect 89.8 < numbers("a", "MEAS:TEMP? TC,(@201)")[0] < 90.1
+    expect numbers("a", "MEAS:TEMP? THER,(@202)") == [9.9e37]
+    expect send("a", "STAT:QUES:COND?;:SYST:ERR?\n") == "16;0,\"No error\"\n"
+  })
+}
+
+test "the external trigger follows a wired square wave" with scenarios {
+  with_bench(lab, () => {
+    rows = numbers("a", "CONF:VOLT 10,(@110);:TRIG:SOUR EXT;COUN 3;:READ?")
+    expect rows.size == 9 and rows.chunks(3).all(row => row[0].is_near(5.0, 1e-3))
+    expect (rows[7] - rows[4]).round_to(6) == 0.5
+  })
+}
+
+test "an empty file is a bench, which has no edges" with scenarios {
+  with_bench("", () => {
+    expect numbers("a", "MEAS:VOLT? (@101)").size == 1
+    expect send("a", "TRIG:SOUR EXT;:INIT\nSYST:ERR?;ERR:COUN?\n")
+      == "-221,\"Settings conflict\";0\n"
+    expect send("a", "DATA:POIN?;:STAT:OPER:COND?\n") == "1;256\n"
+  })
+}
+
+test "a file with bad lines has each one reported, and the server doesn't start" with scenarios {
+  scenarios.run(main, autostart: false, () => {
+    write_file(
+      "bad.txt",
+      """
+        101 volts steady 1
+        101 volts steady 2
+        111 open
+        201 ohms sine 100 150 1
+        202 ohms steady 5 source=1
+        """,
+    )
+    stderr = """
+      bad.txt:2: line 1 already wired 101
+      bad.txt:3: expected a channel of 101 to 110, 201 to 210 or 301 to 310, but found "111"
+      bad.txt:4: the whole wave has to stay within 0 to 10000000000
+      bad.txt:5: source is only for volts
+
+      """
+    expect run_command("--listen 127.0.0.1:8090 --bench bad.txt")
+      == CommandResult { exit_code: 1, stderr }
+  })
+}
+
+test "a file that can't be read as text gives one reason" with scenarios {
+  (name, reason) = each(
+    ("no such.txt", "no such file or folder"),
+    ("latin.txt", "it isn't UTF-8"),
+    ("large.txt", "it's over 65536 bytes"),
+  )
+  scenarios.run(main, autostart: false, () => {
+    write_file("latin.txt", concat(["oops\n# 20 ", [u8(0xb0)], "C\n"]))
+    write_file("large.txt", "\n".repeat(65_537))
+    expect run_command("--listen 127.0.0.1:8090 --bench '{name}'")
+      == CommandResult { exit_code: 1, stderr: "{name}: {reason}\n" }
+  })
+}
+
+test "the largest file is read to its last line" with scenarios {
+  last = `310 open label="last"`
+  with_bench("\u{feff}{"\n".repeat(65_536 - 3 - last.size)}{last}", () => {
+    expect send("a", "ROUT:CHAN:LAB? (@310)\n") == "\"last\"\n"
   })
 }

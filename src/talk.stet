@@ -1,6 +1,7 @@
 // Handles one connection, which has a meter to itself.
 import tasks
 import server/listener
+import ./bench { Bench }
 import ./commands
 import ./meter { Meter }
 import ./setup { Mains }
@@ -30,8 +31,8 @@ type Pacer { powered_on_at: MonotonicTime, peer_closed_at: Duration? = none }
 
 fn Pacer.now(self) -> Duration { Clock.monotonic() - @powered_on_at }
 
-pub fn handle_connection(edit connection: listener.Connection, mains: Mains) {
-  var meter = Meter(mains, seed: Random.below(1 << 60))
+pub fn handle_connection(edit connection: listener.Connection, mains: Mains, wired: Bench) {
+  var meter = Meter(mains, seed: Random.below(1 << 60), wired)
   var pacer = Pacer { powered_on_at: Clock.monotonic() }
   loop {
     connection.mark_idle()
