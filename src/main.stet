@@ -18,27 +18,30 @@ claim never uses Scan.record except [Meter.store_reading]
 const max_bench_size = 65_536
 
 data Options is cli.Cli {
-  listen: net.Address,  // where scripts connect
-  mains: Mains = 50,    // the power line's frequency, in hertz
-  bench: cli.File?,     // a file that says what's wired to the channels, in place of our own bench
-}
+  listen: net.Address?,  // where scripts connect (required, except with --print-bench)
+  mains: Mains = 50,     // the power line's frequency, in hertz
+  bench: cli.File?,      // a file that says what's wired to the channels, in place of our own bench
+  print_bench: Bool,     // print the bench in that file's form, and exit
+} where listen is not none or print_bench, "--listen is needed"
 
 // The exit code is 2 for a bad option, and 1 for any other failure.
 fn main() {
   options = cli.read<Options>("multimeter")
-  Options { listen: address, mains, .. } = options
   wired = if options.bench is some(file) {
     load_bench(file.path(), file.text()) else tasks.quit(1)
   } else {
     bench.ours
   }
 
+  if options.print_bench { return io.write_stdout(bench_file.text(wired)) }
+
+  address = options.listen else panic("the options have no address")
   has_listened = listener.serve(
     address.host,
     address.port,
     talk.options,
     port => Console.line("listening on {address.line_with_port(port)}"),
-    connection => talk.handle_connection(edit connection, mains, wired),
+    connection => talk.handle_connection(edit connection, options.mains, wired),
     (_, _) => {},  // A script would take a parting message for the answer to its query.
   )
   if not has_listened { tasks.quit(1) }

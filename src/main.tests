@@ -269,7 +269,7 @@ test "a file with bad lines has each one reported, and the server doesn't start"
       bad.txt:5: source is only for volts
 
       """
-    expect run_command("--listen 127.0.0.1:8090 --bench bad.txt")
+    expect run_command("{each("--listen 127.0.0.1:8090", "--print-bench")} --bench bad.txt")
       == CommandResult { exit_code: 1, stderr }
   })
 }
@@ -292,5 +292,38 @@ test "the largest file is read to its last line" with scenarios {
   last = `310 open label="last"`
   with_bench("\u{feff}{"\n".repeat(65_536 - 3 - last.size)}{last}", () => {
     expect send("a", "ROUT:CHAN:LAB? (@310)\n") == "\"last\"\n"
+  })
+}
+
+test "a teacher can start from our bench, as it's printed" with scenarios {
+  scenarios.run(main, autostart: false, () => {
+    printed = run_command("--print-bench")
+    expect printed.exit_code == 0 and printed.stderr == "" and printed.stdout.count("\n") == 30
+    write_file("ours.txt", printed.stdout)
+    expect run_command("--bench ours.txt --print-bench") == printed
+
+    scenarios.start(["--listen", "127.0.0.1:8090", "--bench", "ours.txt"])
+    expect send("a", "ROUT:CHAN:LAB? (@305)\n") == "\"broken thermocouple\"\n"
+    expect 3.0 < numbers("a", "CONF:VOLT 10,(@102,108);:READ?")[3] < 3.2
+  })
+}
+
+test "printing a file's bench doesn't listen, even if there's an address" with scenarios {
+  with_bench(lab, () => {
+    printed = run_command("--listen 127.0.0.1:8090 --bench lab.txt --print-bench")
+    expect printed.exit_code == 0 and printed.stderr == ""
+    expect printed.stdout.lines()[..4] == [
+      `101 volts steady 3.3 hum=0.01 label="logic #1, 3.3 V"`,
+      "102 volts decay 10 0 2",
+      "103 volts steady 1.19 hum=0.02",
+      `104 open hum=0.05 label="nothing"`,
+    ]
+  })
+}
+
+test "an address is needed for anything but printing" with scenarios {
+  scenarios.run(main, autostart: false, () => {
+    expect run_command(each("", "--bench missing.txt"))
+      == CommandResult { exit_code: 2, stderr: "error: --listen is needed\n" }
   })
 }
