@@ -46,7 +46,10 @@ fn hum_amplitude(wiring: Wiring, function: Function, summary: Summary) -> F64 {
 // The signal's peak with its hum, which decides ranges and overloads. It leaves out the charge from
 // the previous channel, or a hurried scan would send the range up and down on every pass.
 pub fn level(wiring: Wiring, function: Function, window: Window) -> Level {
-  summary = signal(wiring, function, window)
+  peak(wiring, function, signal(wiring, function, window))
+}
+
+fn peak(wiring: Wiring, function: Function, summary: Summary) -> Level {
   ranging.level_of(
     max(summary.low.abs(), summary.high.abs()) + hum_amplitude(wiring, function, summary)
   )
@@ -97,14 +100,16 @@ pub fn Converter.convert(
   claim if not is_out_of_range and setup.function is not :temperature(_) { result is :number(_) }
 
   range = setup.ranger.range
-  measured = @digitize(@average_input(wiring, setup, connected_at, window), range, setup.cycles)
-  if ranging.is_overload(range, level(wiring, setup.function, window)) { return :overload }
+  summary = signal(wiring, setup.function, window)
+  input = @average_input(wiring, setup, connected_at, window, summary)
+  measured = @digitize(input, range, setup.cycles)
+  if ranging.is_overload(range, peak(wiring, setup.function, summary)) { return :overload }
   :temperature(probe) = setup.function else return :number(measured)
 
   // Averaging, leftover charge and the leads mustn't pull a probe that goes beyond its span back to
   // a plausible temperature.
   if wiring.source.leaves_span(probe, window) { return :overload }
-  Summary { low, high, .. } = signal(wiring, setup.function, window)
+  Summary { low, high, .. } = summary
   if probe.celsius(low) is none or probe.celsius(high) is none { return :overload }
   :number(probe.celsius(measured) else return :overload)
 }
@@ -117,8 +122,8 @@ fn Converter.average_input(
   setup: Setup,
   connected_at: Duration,
   window: Window,
+  summary: Summary,
 ) -> F64 {
-  summary = signal(wiring, setup.function, window)
   hum = hum_amplitude(wiring, setup.function, summary)
     * waveforms.mean_of_sine(window, line_period(@mains))
 
