@@ -1,6 +1,7 @@
 // Tries the built server over real sockets, at its largest sizes. PROGRAM is its path, and PORT is
 // a free port.
 import exec
+import io
 import net
 import settings
 import tasks
@@ -8,19 +9,34 @@ import unix
 
 const class_size = 50
 const buffer_size = 10_000
+const max_bench_size = 65_536
 const all_fields = "READ,UNIT,TIME,CHAN,RANG,ARM,TRIG,SAMP"
 
 fn main() {
   program = Env.get("PROGRAM") else panic("PROGRAM isn't set")
   port = settings.port("PORT") else panic("PORT isn't set")
-  command = exec.any_program(program, ["--listen", "127.0.0.1:{port}"])
+  ours = start(program, ["--listen", "127.0.0.1:{port}"])
+  check_a_class_filling_its_buffers(port, class_size, "VOLT:NPLC MIN")
+  check_scripts_that_close_their_side(port)
+  stop(ours)
+
+  check_the_worst_file(program)
+  io.save("lab.txt", largest_bench())
+  wired = start(program, ["--listen", "127.0.0.1:{port}", "--bench", "lab.txt"])
+  check_that_time_counts_from_connecting(port)
+  check_a_class_filling_its_buffers(port, 3, "CONF:FRES 1e8,(@102);:FRES:NPLC MIN")
+  stop(wired)
+}
+
+fn start(program: Setting, arguments: [Text]) -> exec.Child {
+  command = exec.any_program(program, arguments)
   :started(server) = exec.start(command, exec.Start { output: :pipe, error: :inherit })
     else panic("the server didn't start")
   if Exec.stream(server, :output)?.next() is none { panic("the server didn't start") }
+  server
+}
 
-  check_a_class_filling_its_buffers(port)
-  check_scripts_that_close_their_side(port)
-
+fn stop(server: exec.Child) {
   // On Windows, :term is a kill.
   stopped = exec.stop(server, :term, 10s)
   if stopped is not :exited(0) and Process.system() is not :windows {
@@ -28,13 +44,39 @@ fn main() {
   }
 }
 
-fn check_a_class_filling_its_buffers(port: net.Port) {
+// A fast thermistor is the most work to average.
+fn largest_bench() -> Text {
+  lines = "101 volts decay 10 0 1\n102 thermistor sine 700 790 0.001 hum=10\n"
+  lines + "#".repeat(max_bench_size - lines.size)
+}
+
+fn check_the_worst_file(program: Setting) {
+  io.save("bad.txt", "x\n".repeat(max_bench_size / 2))
+  run = exec.run(exec.any_program(program, ["--bench", "bad.txt", "--print-bench"]), exec.Start {
+    output: :pipe,
+    error: :pipe,
+  })
+
+  reasons = run.error.utf8_lossy()
+  if run.code() != 1 or not run.unchecked_output.is_empty() { panic("a bad file was accepted") }
+  if reasons.count("\n") != max_bench_size / 2 { panic("a bad line wasn't reported") }
+}
+
+fn check_that_time_counts_from_connecting(port: net.Port) {
+  client = net.connect("127.0.0.1", port)
+  _ = tasks.sleep(2s)
+  client.add("MEAS:VOLT? (@101)\n".bytes)
+  volts = read_line(client).to_float() else panic("a reading isn't a number")
+  if volts > 5.0 { panic("the decay waited for the first command") }
+}
+
+fn check_a_class_filling_its_buffers(port: net.Port, size: Int, setup: Str) {
   var students = List<net.Conn>()
-  for _ in 0..class_size { students.push(net.connect("127.0.0.1", port)) }
+  for _ in 0..size { students.push(net.connect("127.0.0.1", port)) }
 
   started_at = Clock.monotonic()
   for student in students {
-    student.add("VOLT:NPLC MIN;:SAMP:COUN {buffer_size};:FORM:ELEM {all_fields};:READ?\n".bytes)
+    student.add("{setup};:SAMP:COUN {buffer_size};:FORM:ELEM {all_fields};:READ?\n".bytes)
   }
 
   for student in students {
