@@ -100,11 +100,18 @@ pub fn Source.leaves_span(self, probe: Probe, window: Window) -> Bool {
 }
 
 fn probe_signal(probe: Probe, celsius: Waveform, window: Window) -> Summary {
+  claim if celsius is :steady(degrees) {
+    identical(result, Summary.constant(probe.signal(degrees)))
+  }
+
+  if celsius is :steady(degrees) { return Summary.constant(probe.signal(degrees)) }
   summary = celsius.over(window)
   cold = probe.signal(summary.low)
   hot = probe.signal(summary.high)
+
+  // A thermocouple's curve is a straight line.
   mean = if probe is :thermocouple {
-    probe.signal(summary.mean)  // Its curve is a straight line.
+    probe.signal(summary.mean)
   } else {
     celsius.mean_through(window, degrees => probe.signal(degrees))
   }

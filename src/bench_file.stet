@@ -46,6 +46,11 @@ fn assemble(lines: [Line]) -> Bench {
   var wired = Bench { wirings: List.filled(Channel.all.size, unlisted) }
   var line_numbers = Map<Channel, Int>(), bad_lines = List<BadLine>()
   for at, line in lines {
+    invariant bad_lines.is_empty() == every earlier in 0..at { not is_bad(lines, earlier) }
+    invariant every channel: Channel {
+      line_numbers.has(channel) == any earlier in 0..at { wires(lines[earlier], channel) }
+    }
+
     number = at + 1
     match line {
       :blank => {}

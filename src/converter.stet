@@ -46,13 +46,34 @@ fn hum_amplitude(wiring: Wiring, function: Function, summary: Summary) -> F64 {
 // The signal's peak with its hum, which decides ranges and overloads. It leaves out the charge from
 // the previous channel, or a hurried scan would send the range up and down on every pass.
 pub fn level(wiring: Wiring, function: Function, window: Window) -> Level {
-  peak(wiring, function, signal(wiring, function, window))
-}
-
-fn peak(wiring: Wiring, function: Function, summary: Summary) -> Level {
+  summary = signal(wiring, function, window)
   ranging.level_of(
     max(summary.low.abs(), summary.high.abs()) + hum_amplitude(wiring, function, summary)
   )
+}
+
+// `level` is too long for the prover to look inside unasked.
+pub proof fn constant_source_has_one_level(wiring: Wiring, function: Function) {
+  claim every one: Window {
+    every other: Window {
+      if wiring.source.is_constant()
+          and level(wiring, function, one) returns first
+          and level(wiring, function, other) returns second {
+        first == second
+      }
+    }
+  } by {
+    prove identical(wiring.source.volts(one), wiring.source.volts(other))
+    prove identical(wiring.source.ohms(one), wiring.source.ohms(other))
+    prove if signal(wiring, function, one) returns first
+        and signal(wiring, function, other) returns second {
+      identical(first, second)
+    } by {
+      unfold signal
+    }
+
+    unfold level
+  }
 }
 
 fn time_constant(source_ohms: F64) -> F64 { amplifier_lag + source_ohms * wiring_farads }
@@ -103,7 +124,7 @@ pub fn Converter.convert(
   summary = signal(wiring, setup.function, window)
   input = @average_input(wiring, setup, connected_at, window, summary)
   measured = @digitize(input, range, setup.cycles)
-  if ranging.is_overload(range, peak(wiring, setup.function, summary)) { return :overload }
+  if ranging.is_overload(range, level(wiring, setup.function, window)) { return :overload }
   :temperature(probe) = setup.function else return :number(measured)
 
   // Averaging, leftover charge and the leads mustn't pull a probe that goes beyond its span back to

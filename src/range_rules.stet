@@ -60,6 +60,8 @@ pub proof fn steady_channel_never_turns_back(
 pub proof fn constant_source_is_steady(wiring: Wiring, function: Function) {
   require wiring.source.is_constant()
   claim is_steady(wiring, function)
+
+  converter.constant_source_has_one_level(wiring, function)
 }
 
 // The hunt would leave this range alone, whenever it looked.

@@ -112,6 +112,7 @@ fn Meter.hunt(edit self, must_settle: Bool, has_risen: Bool) {
   window = Window { start: @now + delay, length: setup.aperture(@mains()) }
   level = converter.level(@bench.wiring(channel), setup.function, window)
   range = setup.ranger.next_range(level, has_risen)
+  proof converter.constant_source_has_one_level(@bench.wiring(channel), setup.function)
   if range == setup.ranger.range { return @enter(:settling(window), window.start) }
 
   phase = Phase.ranging(has_risen: range > setup.ranger.range)

@@ -69,7 +69,7 @@ pub fn Waveform.mean_through(self, window: Window, curve: fn(F64) -> F64) -> F64
     :decay(start, end, time_constant) => {
       gap = (start - end) * (-ratio(window.start, time_constant)).exp()
       length = ratio(window.length, time_constant)
-      integral(0.0, length, first_decay_step, 0.4, at => curve(end + gap * (-at).exp())) / length
+      decay_area(length, at => curve(end + gap * (-at).exp())) / length
     }
   }
 }
@@ -78,26 +78,41 @@ pub fn Waveform.mean_through(self, window: Window, curve: fn(F64) -> F64) -> F64
 fn mean_over_phases(window: Window, period: Duration, f: fn(F64) -> F64) -> F64 {
   (from, to) = cycles(window, period)
   whole = (to - from).floor()
-  var area = integral(from, to - whole, sine_step, 0.0, f)
-  if whole > 0.0 {
-    area += 2.0 * whole * integral(-0.25, 0.25, sine_step, 0.0, f)
-  }
-
+  var area = sine_area(from, to - whole, f)
+  if whole > 0.0 { area += 2.0 * whole * sine_area(-0.25, 0.25, f) }
   area / (to - from)
 }
 
-// By Gauss's three-point rule. Each step is `step`, plus `growth` times its distance from `from`.
-fn integral(from: F64, to: F64, step: F64, growth: F64, f: fn(F64) -> F64) -> F64 {
-  var left = from, area = 0.0
-  while left < to {
-    right = min(left + step + growth * (left - from), to)
-    (middle, offset) = ((left + right) / 2.0, (right - left) * 0.15.sqrt())
-    area += (right - left) * (5.0 * f(middle - offset) + 8.0 * f(middle) + 5.0 * f(middle + offset))
-      / 18.0
-    left = right
+fn sine_area(from: F64, to: F64, f: fn(F64) -> F64) -> F64 {
+  steps = ((to - from) / sine_step).ceil()
+  width = (to - from) / steps
+  var area = 0.0
+  for i in 0..step_count(steps) { area += step_area(from + width * F64(i), width, f) }
+  area
+}
+
+// It works back from the end in ever shorter steps, since a decay is fastest at its start.
+fn decay_area(length: F64, f: fn(F64) -> F64) -> F64 {
+  var left = length, area = 0.0
+  for _ in 0..step_count((2.0 * (length / first_decay_step).log2()).ceil()) {
+    width = left * (1.0 - 0.5.sqrt())
+    left -= width
+    area += step_area(left, width, f)
   }
 
-  area
+  area + step_area(0.0, left, f)
+}
+
+fn step_count(steps: F64) -> Int { steps.to_int() else panic("a window isn't finite") }
+
+// By Gauss's three-point rule.
+fn step_area(left: F64, width: F64, f: fn(F64) -> F64) -> F64 {
+  var total = 0.0
+  for (at, weight) in [(0.5 - 0.15.sqrt(), 5.0), (0.5, 8.0), (0.5 + 0.15.sqrt(), 5.0)] {
+    total += weight * f(left + width * at)
+  }
+
+  width * total / 18.0
 }
 
 // The mean of a sine wave of amplitude 1, which is 0 over any whole number of periods. As a
