@@ -211,6 +211,71 @@ test "a probe that swings within a conversion gives the mean of its resistance" 
   expect taken.value.is_near(mean, 1e-5 * taken.range + 1e-5 * mean)
 }
 
+type Percent = Int where 0 <= it <= 100
+type Shape = steady | sine | square | decay
+
+table Kind   | low: F64 | high: F64 {
+  volts      | -1e4     | 1e4
+  ohms       | 0.0      | 1e10
+  tc         | -200.0   | 1500.0
+  rtd        | -200.0   | 1500.0
+  thermistor | -200.0   | 1500.0
+}
+
+// From the kind's lowest value to its highest, crowded toward 0 so that every range comes up.
+fn Kind.value(self, percent: Percent) -> F64 {
+  if percent < 30 { return @low * (F64(30 - percent) / 30.0).powi(4) }
+  @high * (F64(percent - 30) / 70.0).powi(if self is :ohms | :volts { 8 } else { 2 })
+}
+
+data Sketch { kind: Kind, shape: Shape, one: Percent, other: Percent, time: Percent, hum: Percent }
+
+fn Sketch.line(self) -> Text {
+  (one, other) = (@kind.value(@one), @kind.value(@other))
+  (low, high) = (min(one, other), max(one, other))
+  seconds = F64(2 + 2 * @time * @time) / 1000.0
+  signal = match @shape {
+    :sine if low < high => "sine {(low + high) / 2.0} {(high - low) / 2.001} {seconds}"
+    :square if low < high => "square {low} {high} {seconds}"
+    :decay => "decay {one} {other} {seconds}"
+    :steady | :sine | :square => "steady {one}"
+  }
+
+  "101 {@kind.name} {signal} hum={10.0 * (F64(@hum) / 100.0).powi(6)}"
+}
+
+test "on any bench, a reading is the signal's mean, or an overload if its peak is out of range" (
+  sketch: Sketch,
+  is_fixed: Bool,
+) {
+  (function, input, fixed) = if sketch.kind is :volts | :tc {
+    ("VOLT", Input.volts, "1")
+  } else {
+    each(("RES", Input.two_wire, "1e4"), ("FRES", :four_wire, "1e3"))
+  }
+
+  var script = Script.wired(sketch.line())
+  _ = script.ask("CONF:{function} {if is_fixed { fixed } else { "AUTO" }}")
+  taken = script.read_settled()
+  wiring = script.meter.bench.wiring(:cell)
+  samples = List.filled_by(4000, i => input_at(wiring, input, taken.start + 5us * i + 2us))
+  mean = samples.sum() / 4000.0
+  hum = if input.is_ohms { mean * wiring.hum } else { wiring.hum }
+  ends = [taken.start, taken.start + 19_999us].map(time => input_at(wiring, input, time))
+  peak = ((samples + ends).map(sample => sample.abs()).max() else panic("no samples")) + hum
+
+  // The samples may just miss the true peak.
+  if peak > 1.2001 * taken.range { expect taken.value == overload }
+  if taken.value == overload {
+    expect peak > 1.19 * taken.range
+    if not is_fixed {
+      expect taken.range == if input.is_ohms { 1e8 } else { 1e3 }
+    }
+  } else {
+    expect taken.value.is_near(mean, 1e-3 * taken.range)
+  }
+}
+
 // Its leads, or the current that checks for a break, could take its signal back within the span.
 test "a probe that's just beyond its span is an overload, and one that's just within it isn't" {
   (kind, keyword, inside, outside) = each(

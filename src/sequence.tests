@@ -117,6 +117,25 @@ test "no steady channel moves its range after the first sweep, even in a hurry" 
   expect script.ask("INIT;*WAI;*CLS;TRIG:COUN 30;:INIT;*WAI;STAT:OPER?") == "274"
 }
 
+test "a steady signal at a range's border keeps one range, from whichever side it starts" {
+  signal = each(
+    "steady 1.2",
+    "steady 0.99 hum=0.01",
+    "steady 1.19 hum=0.02",
+    "sine 1.1 0.0999 0.013",
+    "sine 1.15 0.1 0.013",
+    "square -1.21 1.05 0.013",
+    "decay 1.19 0.995 0.05",
+    "decay 1.01 1.21 0.05",
+  )
+  var script = Script.wired("101 volts {signal} source={each(0.0, 1e9)}\n102 volts steady 900")
+  _ = script.ask("VOLT:RANG {each(0.1, 1000.0)};RANG:AUTO ON;:VOLT:NPLC {each(0.02, 1.0)}")
+  ranges = script.numbers("ROUT:SCAN (@101,102);:TRIG:COUN 50;:FORM:ELEM RANG;:READ?")
+  var own = ranges.chunks(2).map(sweep => sweep[0])
+  own.dedup()
+  expect own.size <= 2
+}
+
 test "a probe that drifts a little keeps one range through its whole period" {
   (probe, channel) = each(("TC", 304), ("RTD", 307))
   var script = Script()
