@@ -60,8 +60,8 @@
 - The last relay stays closed between triggers, and opens when the scan ends. One that hasn't closed
   by then never does.
 - A script that closes its sending side still gets answers that are due within ten minutes.
-- `EXT` follows channel 110 only if that's `volts square`. On any other bench, `INIT` or `READ?` with
-  a layer on `EXT` is error -221, ahead of any deadlock, and the last scan's readings stay.
+- On a bench with no edges, the -221 for `EXT` on either layer comes ahead of any deadlock error, and
+  the last scan's readings stay.
 - A reading averages a probe's volts or ohms, and not its temperature. So a thermistor that swings
   within one conversion reads colder than its mean temperature.
 - A peak is compared with its range to the nearest millionth of a volt or an ohm.
