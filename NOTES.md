@@ -2,11 +2,11 @@
 
 ## Open questions about the spec
 
-- **Is a bench file with carriage returns for line endings one long comment?** By the form it is, if
-  it starts with `#`, and the meter would play an empty bench. That skips the teacher's lines, so a
-  comment with more text after a lone carriage return makes its line bad.
-- **Should a probe that's exactly at the end of its span give a reading?** It may be an overload,
-  since its leads or the noise can take the signal past the end. One beyond the end always is.
+- **What should happen when a command needs a second relay while one is closed by hand?** The ticket
+  has `ROUT:CLOS` close all that's listed, and keeps a relay closed through any scan, but rule 1 never
+  lets two be closed. So these are refused with -221, and nothing moves: `ROUT:CLOS` of several
+  channels, `ROUT:CLOS` of another channel, and `INIT`, `READ?` or `MEAS?` of a list with any other
+  channel. The other choice is to open the first relay, which the student was told would stay closed.
 
 ## Rules that must always hold
 
@@ -20,6 +20,7 @@
 8. The meter plays exactly the bench that my file describes, or doesn't start. No line is skipped or
    guessed at.
 9. On every bench that's accepted, rules 1 to 7 hold, and no measurement ends my connection.
+10. `ROUT:CLOS:STAT?` and the relay log tell me what the relays really did, whoever moved them.
 
 ## Other rules that a user would notice
 
@@ -39,8 +40,8 @@
   closed. So a pulse that has since ended can spoil the next sweep.
 - A command that isn't understood (errors -100 to -199) drops the rest of its line. One that's
   understood and refused doesn't. A line that's too long is dropped whole, with error -363.
-- The commands on one line happen at the same instant, apart from those that wait for the scan.
-  Nothing later on the connection runs during a wait, not even `ABORt`.
+- The commands on one line happen at the same instant, apart from those that wait for the scan or for
+  a relay to close. Nothing later on the connection runs during a wait, not even `ABORt`.
 - A wait that's refused as a deadlock first lets the scan run until it needs `*TRG`.
 - When the error queue is full, its last entry becomes -350.
 - `*TRG` while no layer is waiting for it is error -211, and isn't saved up.
@@ -57,15 +58,27 @@
 - A hurried temperature reading is an overload if leftover charge takes it beyond the probe's span.
 - Measuring the resistance of a live voltage source is an overload.
 - The thermocouple's curve is a straight line of 41 µV a degree, against terminals at 23 °C.
-- The last relay stays closed between triggers, and opens when the scan ends. One that hasn't closed
-  by then never does.
+- The last relay stays closed between triggers, and opens when the scan ends, unless it was closed by
+  hand. One that hasn't closed by then never does.
+- A relay that's closed by hand stays closed until `ROUT:OPEN:ALL` or `*RST`, even if a full buffer
+  stops a scan. Closing it again takes no time, and leaves its charge alone.
+- The input starts from zero as a relay is closed by hand, and no scan discharges it. Changing between
+  volts and ohms still does, and it then settles from the end of the last conversion.
+- `ROUT:CLOS` and `ROUT:OPEN:ALL` change no setting, reading or status bit. During a scan they're
+  refused with -221, but an error in their parameters comes first.
+- While a relay is closed by hand, `CONF` and `ROUT:SCAN` may still list other channels. The -221 for
+  scanning them comes ahead of any deadlock error, and the last scan's readings stay.
 - A script that closes its sending side still gets answers that are due within ten minutes.
 - On a bench with no edges, the -221 for `EXT` on either layer comes ahead of any deadlock error, and
   the last scan's readings stay.
 - A reading averages a probe's volts or ohms, and not its temperature. So a thermistor that swings
   within one conversion reads colder than its mean temperature.
+- A probe that's exactly at the end of its span may read as an overload, since its leads or the noise
+  can take the signal past the end. One beyond the end always does.
 - A peak is compared with its range to the nearest millionth of a volt or an ohm.
 - In a bench file, a channel is just its three digits, so `+101` and `101.0` are bad. A number may be
   written as `.5`, `5.` or `5E-1`, and is read to about 16 digits. A period or a time constant is
   checked against its limits before it's rounded.
 - A bad line gives one reason, however many faults it has, and doesn't wire its channel.
+- A comment with more text after a lone carriage return makes its line bad. So a file with carriage
+  returns for line endings is refused, and isn't played as an empty bench.
