@@ -41,16 +41,14 @@ pub fn labels(meter: Meter, parameters: [Text]) -> Text {
 
 // Prepares one sweep of the channels, with the usual settings. Before them may come a range, or for
 // temperature a kind of probe.
-pub fn configure(edit meter: Meter, family: Family, parameters: [Text]) {
+pub fn configure(edit config: Config, family: Family, parameters: [Text]) {
   (leading, listed) = channel_lists.split_last(parameters)
   choice: Text? = if leading.is_empty() { none } else { values.only(leading) }
-  meter.configure(config => {
-    config = Config { scan_list: listed else config.scan_list, setups: config.setups }
-    for channel in copy config.scan_list {
-      edit setup = config.setup(channel)
-      setup = chosen_setup(setup, family, choice)
-    }
-  })
+  config = Config { scan_list: listed else config.scan_list, setups: config.setups }
+  for channel in copy config.scan_list {
+    edit setup = config.setup(channel)
+    setup = chosen_setup(setup, family, choice)
+  }
 }
 
 fn chosen_setup(present: Setup, family: Family, choice: Text?) -> Setup {

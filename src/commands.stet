@@ -69,13 +69,23 @@ fn run(edit meter: Meter, statement: Statement) -> Text? {
     }
     :set_channels(control) => channel_controls.set(edit meter, control, parameters)
     :get_channels(control) => return channel_controls.get(meter, control, parameters)
-    :configure(family) => channel_controls.configure(edit meter, family, parameters)
+    :configure(family) => {
+      meter.configure(config => channel_controls.configure(edit config, family, parameters))
+    }
     :measure(family) => {
-      channel_controls.configure(edit meter, family, parameters)
+      held = meter.held
+      meter.configure(config => {
+        channel_controls.configure(edit config, family, parameters)
+
+        // A scan that would be refused mustn't leave its settings behind.
+        if config.scans_other_than(held) { fail Fault.settings_conflict }
+      })
+
       meter.run_scan()
       return readout.text(meter.scan.buffer, [:reading])
     }
     :labels => return channel_controls.labels(meter, parameters)
+    :close_relay => meter.close_by_hand(channel_lists.parse(values.only(parameters)))
     :remove_readings => return remove_readings(edit meter, parameters)
   }
 
@@ -104,6 +114,7 @@ fn act(edit meter: Meter, action: Action) -> Text? {
       meter.run_scan()
       return fetch(edit meter)
     }
+    :open_relays => meter.open_all()
     :closed_relays => return channel_lists.text(meter.relays.closed_channels(meter.now))
     :relay_log => return relay_log(meter)
     :line_frequency => return "{meter.mains()}"

@@ -25,6 +25,11 @@ pub fn Config.lacks_edges(self, wired: Bench) -> Bool {
   @arm.lacks_edges(wired) or @trigger.lacks_edges(wired)
 }
 
+// Whether a scan would need a second relay, beside one that's closed by hand.
+pub fn Config.scans_other_than(self, held: Channel?) -> Bool {
+  held is some(channel) and @scan_list.any(listed => listed != channel)
+}
+
 pub fn Config.plan(self) -> Plan {
   Plan { arms: @arm.count, triggers: @trigger.count, channels: @scan_list, samples: @samples }
 }

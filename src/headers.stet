@@ -14,6 +14,7 @@ pub type Command =
   | measure(Family)
   | remove_readings
   | labels
+  | close_relay
 
 // The commands and queries that take no parameters.
 pub type Action =
@@ -33,6 +34,7 @@ pub type Action =
   | abort
   | fetch
   | reading_count
+  | open_relays
   | closed_relays
   | relay_log
   | line_frequency
@@ -91,6 +93,8 @@ const command_patterns: List<(Text, Command)> = [
   ("DATA:POINts?", :act(:reading_count)),
   ("DATA:REMove?", :remove_readings),
   ("ROUTe:CHANnel:LABel?", :labels),
+  ("ROUTe:CLOSe", :close_relay),
+  ("ROUTe:OPEN:ALL", :act(:open_relays)),
   ("ROUTe:CLOSe:STATe?", :act(:closed_relays)),
   ("DIAGnostic:RELay:LOG?", :act(:relay_log)),
   ("SYSTem:LFRequency?", :act(:line_frequency)),

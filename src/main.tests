@@ -109,6 +109,27 @@ test "a wait ends when the scan does, and not even an abort runs before then" wi
   })
 }
 
+test "closing a relay by hand takes real time, and the next command waits for it" with scenarios {
+  with_server(() => {
+    // A hundred closings take 300 ms.
+    line = "{"ROUT:OPEN:ALL;:ROUT:CLOS (@108);:".repeat(100)}ROUT:CLOS:STAT?\n"
+    expect write_bytes("a", line, 290ms).bytes() == []
+    expect write_bytes("a", "", 20ms).bytes() == "(@108)\n".bytes
+  })
+}
+
+test "scripts that close relays at once each move only their own" with scenarios {
+  with_server(() => {
+    replies = simulate(only: [], () => tasks.map_index(4, i => {
+      name = "student-{i}"
+      _ = send(name, if i == 0 { "ROUT:OPEN:ALL;*RST\n" } else { "ROUT:CLOS (@10{i})\n" })
+      send(name, "ROUT:CLOS:STAT?;:SYST:ERR:COUN?\n")
+    }))
+
+    expect replies == ["(@);0\n", "(@101);0\n", "(@102);0\n", "(@103);0\n"]
+  })
+}
+
 test "a full buffer's error comes before that of a later line that's too long" with scenarios {
   with_server(() => {
     expect send("a", "VOLT:NPLC MIN;:SAMP:COUN 10001;:INIT\n") == ""

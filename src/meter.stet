@@ -22,6 +22,7 @@ pub type Meter {
   pub readonly config: Config = Config {},
   pub readonly scan: Scan = Scan(Config {}.plan()),  // The running scan, or else the latest.
   pub readonly relays: Relays = Relays(),
+  pub readonly held: Channel? = none,  // The channel whose relay is closed by hand.
   converter: Converter,
   run: Run? = none,
   flags_completion: Bool = false,  // Whether an *OPC is waiting for the scan to end.
@@ -133,6 +134,11 @@ pub fn Meter.configure(edit self, change: pure fn(edit Config) fails Fault) {
 
 pub fn Meter.set_elements(edit self, take elements: List<Element>) { @elements = elements }
 
+// Whether a scan would need an edge that can't come, or a second relay closed.
+fn Meter.has_conflict(self) -> Bool {
+  @config.lacks_edges(@bench) or @config.scans_other_than(@held)
+}
+
 // Starts a scan, with an empty buffer.
 pub fn Meter.initiate(edit self) {
   claim fails == (old @run is not none or needs_missing_edge(old @config, @bench))
@@ -143,7 +149,7 @@ pub fn Meter.initiate(edit self) {
   }
 
   if @is_scanning() { fail Fault.init_ignored }
-  if @config.lacks_edges(@bench) { fail Fault.settings_conflict }
+  if @has_conflict() { fail Fault.settings_conflict }
   @scan = Scan(@config.plan())
   @converter.discharge()
   @status.clear_conditions()
@@ -152,7 +158,7 @@ pub fn Meter.initiate(edit self) {
   @advance(@now)
 }
 
-// Runs a whole scan, or doesn't start one if it would need *TRG or an edge that can't come.
+// Runs a whole scan, or doesn't start one if it has a conflict or would need *TRG.
 pub fn Meter.run_scan(edit self) {
   claim fails
     == (old @run is not none or needs_bus(old @config) or needs_missing_edge(old @config, @bench))
@@ -164,7 +170,7 @@ pub fn Meter.run_scan(edit self) {
 
   claim if succeeds { @run is none and @scan.buffer.size > 0 }
 
-  if @config.lacks_edges(@bench) { fail Fault.settings_conflict }
+  if @has_conflict() { fail Fault.settings_conflict }
   for stage in Stage.all {
     if @config.layer(stage).source is :bus { fail stage.deadlock }
   }
@@ -185,8 +191,27 @@ pub fn Meter.stop(edit self) {
   claim @run is none and keeps_closings(@relays, old @relays, @now)
 
   if @run.take() is some(run) { @status.lower(run.phase.flag()) }
-  @relays.release(@now)
+  if @held is none { @relays.release(@now) }
   if replace(edit @flags_completion, false) { @status.raise(:operation_complete) }
+}
+
+// Runs ahead to when the relay has closed. The caller has to let real time catch up with `now`.
+pub fn Meter.close_by_hand(edit self, channels: [Channel]) {
+  if @is_scanning() { fail Fault.settings_conflict }
+
+  // Two relays are never closed together, and one that's closed by hand has to stay closed.
+  [channel] = channels else fail Fault.settings_conflict
+  if @held == channel { return }
+  if @held is not none { fail Fault.settings_conflict }
+
+  @now = @relays.connect(channel, @now)
+  @held = channel
+}
+
+pub fn Meter.open_all(edit self) {
+  if @is_scanning() { fail Fault.settings_conflict }
+  @held = none
+  @relays.release(@now)
 }
 
 pub fn Meter.remove_readings(edit self, count: Size) -> List<Reading> {
@@ -236,6 +261,7 @@ pub fn Meter.reset(edit self) {
 
   @flags_completion = false
   @stop()
+  @open_all()
   @status.clear_conditions()
   @config = Config {}
   @elements = readout.usual_elements
