@@ -151,7 +151,7 @@ pub fn Meter.initiate(edit self) {
   if @is_scanning() { fail Fault.init_ignored }
   if @has_conflict() { fail Fault.settings_conflict }
   @scan = Scan(@config.plan())
-  @converter.discharge()
+  if @held is none { @converter.discharge() }
   @status.clear_conditions()
   @run = Run { started_at: @now, due: @now }
   @await_event(:arm)
@@ -206,6 +206,7 @@ pub fn Meter.close_by_hand(edit self, channels: [Channel]) {
 
   @now = @relays.connect(channel, @now)
   @held = channel
+  @converter.discharge()
 }
 
 pub fn Meter.open_all(edit self) {
