@@ -182,3 +182,78 @@ test "a resistance leaves no charge for a voltage, even with the relay closed by
   _ = script.ask("ROUT:CLOS (@108);:MEAS:RES? (@108)")
   expect 0.124 < script.numbers("MEAS:VOLT? 10,(@108)")[0] < 0.125
 }
+
+const relay_commands: [Str] = [
+  "ROUT:CLOS (@101)",
+  "ROUT:CLOS (@108)",
+  "ROUT:CLOS (@101,108)",
+  "ROUT:OPEN:ALL",
+  "*RST",
+  "ABOR",
+  "INIT",
+  "*WAI",
+  "READ?",
+  "MEAS:VOLT? (@101)",
+  "MEAS:VOLT? (@108)",
+  "ROUT:SCAN (@108,101)",
+  "TRIG:SOUR BUS;COUN 2",
+  "*TRG",
+]
+
+// Too few to fill the log.
+data Session { steps: List<(u8, u8)> } where steps.size <= 40
+
+// Plays the log back, and returns what it leaves closed, as a list.
+fn Script.closed_by_log(edit self) -> Text {
+  log = @ask("DIAG:REL:LOG?")
+  if log.is_empty() { return "(@)" }
+  var closed = "", free_at = 0.0
+  for fields in log.split(',').list().chunks(3) {
+    time = fields[0].to_float() else panic("no time")
+    if fields[2] == "CLOSE" {
+      expect closed == "" and time > free_at + 0.00299
+      closed = fields[1]
+    } else {
+      expect closed == fields[1]
+      closed = ""
+      free_at = time
+    }
+  }
+
+  "(@{closed})"
+}
+
+test "the state and the log agree, and only ever show one relay, whoever moves it" (
+  session: Session,
+) {
+  var script = Script(), by_hand = "(@)", log = ""
+  for (choice, pause) in session.steps {
+    command = relay_commands[choice % relay_commands.size]
+    _ = script.ask(command)
+    if script.errors() == [] {
+      if command.strip_prefix("ROUT:CLOS ") is some(list) {
+        expect by_hand == "(@)" or by_hand == list
+        by_hand = list
+      }
+
+      if command is "ROUT:OPEN:ALL" | "*RST" { by_hand = "(@)" }
+    }
+
+    script.sleep([0ms, 1ms, 3ms, 30ms][pause % 4])
+    state = script.ask("ROUT:CLOS:STAT?")
+    expect state == script.closed_by_log()
+    if by_hand != "(@)" or not script.meter.is_scanning() { expect state == by_hand }
+
+    // What has been logged is never taken back.
+    longer = script.ask("DIAG:REL:LOG?")
+    expect longer.starts_with(log)
+    log = longer
+  }
+}
+
+test "a full log still ends with the relay that's closed by hand" {
+  var script = Script()
+  _ = script.ask("ROUT:SCAN (@101,102);:TRIG:COUN 60;:READ?;:ROUT:CLOS (@108);:MEAS:VOLT? (@108)")
+  expect script.closed_by_log() == "(@108)" and script.ask("ROUT:CLOS:STAT?") == "(@108)"
+  expect script.ask("DIAG:REL:LOG?").count("CLOSE") == 100
+}

@@ -57,6 +57,18 @@ test "any function gives each of its readings on any source, and spoils no later
   }
 }
 
+test "any source that's closed by hand can be read with one function after another" {
+  var script = Script.wired("101 {each(extreme_sources())} hum={each(0, 10)}")
+  _ = script.ask("ROUT:CLOS (@101)")
+  queries = ["VOLT? MAX", "VOLT? MIN", "TEMP? TC", "RES?", "TEMP? THER", "FRES? MIN", "TEMP? RTD"]
+  for wait in [0s, 6h] {
+    for query in queries {
+      script.sleep(wait)
+      expect script.numbers("MEAS:{query}").size == 1 and script.errors() == []
+    }
+  }
+}
+
 test "a resistance far beyond the highest range is an overload" {
   var script = Script.wired(
     "101 {each("thermistor steady -200", "ohms steady 1e10 hum=10", "open hum=10", "volts steady 1 hum=10")}"
