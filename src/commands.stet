@@ -44,8 +44,13 @@ spec fn asks_to_drop_readings(statement: Statement) -> Bool {
     is some(:act(:initiate | :initiate_and_fetch | :reset) | :measure(_) | :remove_readings)
 }
 
+spec fn asks_to_open_relays(statement: Statement) -> Bool {
+  headers.find(statement.header) is some(:act(:open_relays | :reset))
+}
+
 fn run(edit meter: Meter, statement: Statement) -> Text? {
   claim if not asks_to_drop_readings(statement) { carries_on(meter.scan, old meter.scan) }
+  claim if not asks_to_open_relays(statement) { meter.keeps_held_relay(old meter) }
 
   // A refused command changes nothing, except that a scan goes on while a command waits for it.
   claim if fails and not waits_for_scan(statement) { identical(meter, old meter) }

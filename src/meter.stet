@@ -7,7 +7,7 @@ import ./converter { Converter }
 import ./faults { Fault }
 import ./ranging { Range }
 import ./readout { Element }
-import ./relays { Relays, keeps_closings }
+import ./relays { Contact, Relays, keeps_closings }
 import ./scan { Measurement, Place, Plan, Reading, Scan }
 import ./setup { Function, Mains, Setup }
 import ./status { Flag, Group, Status }
@@ -42,8 +42,8 @@ pub type Meter {
   claim if @run is not none { is_plan_for(@scan.plan, @config) }
   claim every method except [configure, reset, running] { has_same_settings(@config, old @config) }
 
-  // No scan waits for an edge that will never come.
-  claim if @run is not none { not needs_missing_edge(@config, @bench) }
+  // No scan waits for an edge that will never come, or needs a relay beside one closed by hand.
+  claim if @run is not none { not @is_blocked() }
 
   // Only a new scan, a reset or a removal takes anything from the buffer.
   claim every method except [initiate, run_scan, reset, remove_readings, running] {
@@ -60,7 +60,7 @@ pub type Meter {
     ranges_follow_signals(@bench, @config, old @config)
   }
 
-  // Each phase has the relay and the range that it needs, and between scans no relay is closed.
+  // Each phase has the relay and the range that it needs.
   claim if @run is some(run) {
     @is_ready_for(run.phase, run.due) and @has_range_for(run.phase)
   }
@@ -70,9 +70,14 @@ pub type Meter {
     if contact.opened_at is some(opened_at) {
       opened_at <= @now
     } else {
-      @run is not none and contact.closed_at <= @now + 3ms
+      (@run is not none or @held is not none) and contact.closed_at <= @now + 3ms
     }
   }
+
+  // A relay that's closed by hand really is, and none moves until ROUT:OPEN:ALL or a reset.
+  claim if @held is some(channel) { @is_connected_to(channel, @now) }
+  claim every method except [open_all, reset, running] { @keeps_held_relay(old self) }
+  claim every method except [close_by_hand, running] { old @held is not none or @held is none }
 
 pub fn Meter.new(mains: Mains, seed: Int, take wired: Bench = bench.ours) -> Meter {
   Meter { bench: wired, converter: Converter(mains, seed) }
@@ -141,7 +146,7 @@ fn Meter.has_conflict(self) -> Bool {
 
 // Starts a scan, with an empty buffer.
 pub fn Meter.initiate(edit self) {
-  claim fails == (old @run is not none or needs_missing_edge(old @config, @bench))
+  claim fails == (old @run is not none or (old self).is_blocked())
   claim if fails { identical(self, old self) }
   claim if succeeds { is_plan_for(@scan.plan, old @config) }
   claim if succeeds {
@@ -160,9 +165,8 @@ pub fn Meter.initiate(edit self) {
 
 // Runs a whole scan, or doesn't start one if it has a conflict or would need *TRG.
 pub fn Meter.run_scan(edit self) {
-  claim fails
-    == (old @run is not none or needs_bus(old @config) or needs_missing_edge(old @config, @bench))
-  claim if needs_missing_edge(old @config, @bench) { fails Fault.settings_conflict }
+  claim fails == (old @run is not none or needs_bus(old @config) or (old self).is_blocked())
+  claim if (old self).is_blocked() { fails Fault.settings_conflict }
   claim if fails { identical(self, old self) }
   claim if succeeds {
     is_plan_for(@scan.plan, old @config) and is_done_or_full(@scan)
@@ -197,6 +201,15 @@ pub fn Meter.stop(edit self) {
 
 // Runs ahead to when the relay has closed. The caller has to let real time catch up with `now`.
 pub fn Meter.close_by_hand(edit self, channels: [Channel]) {
+  claim succeeds
+    == (old @run is none and channels.size == 1 and (old @held is none or old @held == channels[0]))
+  claim if fails or old @held is not none { identical(self, old self) }
+  claim if succeeds { @held == channels[0] and @differs_only_in_relays(old self) }
+  claim if succeeds and old @held is none {
+    @now == old @now + 3ms
+      and @relays.contacts.last() == Contact { channel: channels[0], closed_at: @now }
+  }
+
   if @is_scanning() { fail Fault.settings_conflict }
 
   // Two relays are never closed together, and one that's closed by hand has to stay closed.
@@ -210,6 +223,15 @@ pub fn Meter.close_by_hand(edit self, channels: [Channel]) {
 }
 
 pub fn Meter.open_all(edit self) {
+  claim fails == (old @run is not none)
+  claim if fails { identical(self, old self) }
+  claim if succeeds {
+    @held is none and @now == old @now and @differs_only_in_relays(old self)
+  }
+
+  claim keeps_closings(@relays, old @relays, @now)
+  claim if succeeds and old @held is not none { @relays.contacts.last()?.opened_at == @now }
+
   if @is_scanning() { fail Fault.settings_conflict }
   @held = none
   @relays.release(@now)
@@ -258,7 +280,7 @@ pub fn Meter.preset_status(edit self) { @status.preset() }
 
 // As IEEE 488.2 asks, this leaves the errors, the events and their masks alone.
 pub fn Meter.reset(edit self) {
-  claim @run is none and keeps_closings(@relays, old @relays, @now)
+  claim @run is none and @held is none and keeps_closings(@relays, old @relays, @now)
 
   @flags_completion = false
   @stop()

@@ -23,6 +23,28 @@ spec fn needs_missing_edge(config: Config, wired: Bench) -> Bool {
     }
 }
 
+spec fn needs_second_relay(config: Config, held: Channel?) -> Bool {
+  held is some(channel) and any listed in config.scan_list { listed != channel }
+}
+
+// Whether its settings ask for a scan that can't be run.
+spec fn Meter.is_blocked(self) -> Bool {
+  needs_missing_edge(@config, @bench) or needs_second_relay(@config, @held)
+}
+
+// If a relay was closed by hand, it still is, and no relay has moved.
+pub spec fn Meter.keeps_held_relay(self, before: Meter) -> Bool {
+  before.held is none or (@held == before.held and @relays.contacts == before.relays.contacts)
+}
+
+// The settings, the readings and the status are as they were.
+spec fn Meter.differs_only_in_relays(self, before: Meter) -> Bool {
+  identical(@config, before.config)
+    and identical(@elements, before.elements)
+    and identical(@scan, before.scan)
+    and identical(@status, before.status)
+}
+
 // An automatic range is the meter's choice, so it isn't a setting.
 pub spec fn has_same_settings(now: Config, before: Config) -> Bool {
   identical(now, Config { ..before, setups: now.setups })
@@ -66,13 +88,19 @@ pub proof fn complete_means_each_reading_once(meter: Meter, place: Place) {
     == if scan.is_requested(meter.scan.plan, place) { 1 } else { 0 }
 }
 
-// Whether the relay of the next reading's channel closes by `time`, and hasn't been told to open.
-spec fn Meter.is_connected_by(self, time: Duration) -> Bool {
-  @scan.next is some(place)
-    and @relays.contacts.last() is some(contact)
-    and @scan.plan.channels.get(place.slot) == contact.channel
+// Whether a channel's relay closes by `time`, and hasn't been told to open.
+spec fn Meter.is_connected_to(self, channel: Channel, time: Duration) -> Bool {
+  @relays.contacts.last() is some(contact)
+    and contact.channel == channel
     and contact.closed_at <= time
     and contact.opened_at is none
+}
+
+// The same, for the next reading's channel.
+spec fn Meter.is_connected_by(self, time: Duration) -> Bool {
+  @scan.next is some(place)
+    and @scan.plan.channels.get(place.slot) is some(channel)
+    and @is_connected_to(channel, time)
 }
 
 // Whether the meter may be in a phase that ends at `due`.
@@ -102,11 +130,13 @@ spec fn was_closed_during(relays: Relays, channel: Channel, window: Window) -> B
   }
 }
 
-// Once a scan has ended, however it did, no relay is closed, or closes, until another starts.
-pub proof fn idle_meter_has_no_closed_relay(meter: Meter, time: Duration) {
+// Once a scan has ended, however it did, no relay is closed but one that was closed by hand, and
+// none is on its way.
+pub proof fn idle_meter_has_only_held_relay(meter: Meter, time: Duration) {
   require not meter.is_scanning() and time >= meter.now
-  claim every contact in meter.relays.contacts {
-    not contact.is_closed(time) and contact.closed_at <= meter.now
+  claim every at, contact in meter.relays.contacts {
+    is_held = meter.held == contact.channel and at == meter.relays.contacts.size - 1
+    contact.is_closed(time) == is_held and contact.closed_at <= meter.now
   }
 }
 
