@@ -67,3 +67,73 @@ All of this was on the built server, and found nothing.
   returns, a channel twice or odd labels.
 
 The hour's silence and the ten minutes after a half-close weren't waited out.
+
+## 2027-01-09, of 61eee6e
+
+A second look at the same code, so the two bugs above still stand. It found one new bug, and a case that
+makes the first one above wider than it was reported.
+
+### Bugs
+
+**1. Other students' scans make my meter ignore `*TRG`, so my scan never completes.** On our own bench,
+send the line below, and then ten `*TRG`, 100 ms apart. A reading takes at most 27 ms.
+
+    CONF:VOLT 10,(@101);:TRIG:SOUR BUS;COUN 10;:INIT
+
+After about the third trigger, have 30 other connections each send this once, as a class might:
+
+    CONF:TEMP RTD,(@307);:SAMP:COUN 10000;:READ?
+
+- **Right:** ten readings and no error. Rule 7 says that nobody else's script can change my meter, and
+  each trigger was sent over 70 ms after the last reading was due to end.
+- **Seen:** 8 or 9 readings and `-211,"Trigger ignored"`, in 10 tries of 10. `FETC?` then gets no answer.
+  With the 30 scripts on a second server on the same machine, all 10 tries gave ten readings.
+- One other script can be enough. Take a bench of `101 volts steady 1` and `201 thermistor sine 30 5 0.0101`,
+  and 20 triggers, 30 ms apart. One `CONF:TEMP THER,(@201);:SAMP:COUN 10000;:READ?` on another connection
+  cost three of them, in 10 tries of 10. These counts will vary with the machine's speed.
+
+**2. A slow source doesn't smooth a fast signal, and reads as a large, nearly steady voltage that isn't
+there.** This is akin to bug 1 above, but needs no edge on the channel and no relay that was closed
+before. On a bench of `102 volts sine 0 5 0.1 source=1e9` and `110 volts square 0 5 0.1`, send:
+
+    CONF:VOLT 10,(@102);:ROUT:CHAN:DEL 5.012;:TRIG:SOUR EXT;:SAMP:COUN 6;:FORM:ELEM READ;:READ?
+
+- **Right:** all within 0.08 V of zero. README.md gives this source a time constant of 1 s, and the input
+  has had 50 periods of a wave whose mean is zero.
+- **Seen:** 4.65, 4.62, 4.50, 4.34, 4.23 and 4.20 V, over more than a whole period, with no error. With
+  `DEL 5.062` they're -4.65 to -4.21 V.
+
+### For the owner to decide
+
+These look deliberate, but could catch a user out.
+
+- **An overload drains a hand-closed input.** Half a second after `ROUT:CLOS (@108)`,
+  `MEAS:VOLT? 10,(@108);:MEAS:VOLT? 0.1;:MEAS:VOLT? 10` gives 0.177 V, an overload and then 0.160 V. A
+  settled `volts steady 5 source=1e9` reads 1.25 V after one overload on the 1 V range. The ticket and
+  NOTES.md say that a scan doesn't discharge it, and neither gives this exception.
+- **A thermocouple has only the 100 mV range, so hum overloads it.** On `201 tc steady 100 hum=0.2`,
+  `MEAS:TEMP? (@201)` is an overload, even at 10 cycles, though `MEAS:VOLT?` reads its 3.14 mV. README.md
+  allows hum up to 10 V, and says that ranging goes up. Neither it nor NOTES.md gives this limit.
+- **A long scan through a pipe gets no answer and no error.** A script that sends `TRIG:DEL 660;:READ?`
+  and closes its sending side is hung up on at once. The ten minutes are in NOTES.md, but not README.md,
+  and they're for all of its scans together: of two six-minute `READ?`, only the first is answered.
+- **`FETC?` gives the old readings after a new `CONF`.** `MEAS:VOLT? (@101);:CONF:RES (@203);:FETC?` gives
+  the cell's 1.56 V again with no error, and "scan complete" still shows. So a script that forgets `INIT`
+  isn't told.
+
+### What else was tried
+
+All of this was on the built server, and found nothing.
+
+- The long waits, in real time. A meter outlasts 59 minutes of silence, 20 in the middle of a line and 55
+  with a long answer unread, and is closed after an hour's silence. `FETC?`, `READ?`, `*OPC?` and `*WAI`
+  each keep it through a scan of 61 minutes. A half-closed script gets an answer that's due in 590 s.
+- 4,000 random scans of steady signals, on 8 benches at 50 and 60 Hz, against a separate model. They mixed
+  functions, ranges, delays, closing by hand, and `IMM`, `TIM` and `EXT` on both layers. All 81,149
+  readings had the right time, range and place, and the settled ones the right value. The relay logs
+  agreed too, as did the bits for a fast timer and for voltage and resistance overloads.
+- The size of the noise from 0.02 to 4 cycles, and of the hum over parts of a cycle and whole ones.
+- `*OPC` with `*CLS`, `*RST` and `ABOR`, the status byte's masks, `BUS` on both layers, and scans of
+  10,000 and 10,001 readings.
+- 300,000 random commands with odd parameters, none of which ended a connection.
+- README.md's two scripts as they're written, bad options, a port in use, and printing to a full disk.
