@@ -1,5 +1,5 @@
 // Tries the built server over real sockets, at its largest sizes. PROGRAM is its path, and PORT is
-// a free port.
+// a free port. The checks are in one script so that none takes the processor from one that's timed.
 import exec
 import io
 import net
@@ -18,6 +18,7 @@ fn main() {
   ours = start(program, ["--listen", "127.0.0.1:{port}"])
   check_a_class_filling_its_buffers(port, class_size, "VOLT:NPLC MIN")
   check_scripts_that_close_their_side(port)
+  check_triggers_on_our_bench(port)
   stop(ours)
 
   check_the_worst_file(program)
@@ -25,6 +26,7 @@ fn main() {
   wired = start(program, ["--listen", "127.0.0.1:{port}", "--bench", "lab.txt"])
   check_that_time_counts_from_connecting(port)
   check_a_class_filling_its_buffers(port, 3, "CONF:FRES 1e8,(@102);:FRES:NPLC MIN")
+  check_triggers_beside_thermistors(port)
   stop(wired)
 }
 
@@ -46,7 +48,12 @@ fn stop(server: exec.Child) {
 
 // A fast thermistor is the most work to average.
 fn largest_bench() -> Text {
-  lines = "101 volts decay 10 0 1\n102 thermistor sine 700 790 0.001 hum=10\n"
+  lines = """
+    101 volts decay 10 0 1
+    102 thermistor sine 700 790 0.001 hum=10
+    201 thermistor sine 30 5 0.0101
+
+    """
   lines + "#".repeat(max_bench_size - lines.size)
 }
 
@@ -70,15 +77,20 @@ fn check_that_time_counts_from_connecting(port: net.Port) {
   if volts > 5.0 { panic("the decay waited for the first command") }
 }
 
-fn check_a_class_filling_its_buffers(port: net.Port, size: Int, setup: Str) {
+fn connect_class(port: net.Port, size: Int) -> List<net.Conn> {
   var students = List<net.Conn>()
   for _ in 0..size { students.push(net.connect("127.0.0.1", port)) }
+  students
+}
 
+fn send_from_each(students: [net.Conn], line: Str) {
+  for student in students { student.add("{line}\n".bytes) }
+}
+
+fn check_a_class_filling_its_buffers(port: net.Port, size: Int, setup: Str) {
+  students = connect_class(port, size)
   started_at = Clock.monotonic()
-  for student in students {
-    student.add("{setup};:SAMP:COUN {buffer_size};:FORM:ELEM {all_fields};:READ?\n".bytes)
-  }
-
+  send_from_each(students, "{setup};:SAMP:COUN {buffer_size};:FORM:ELEM {all_fields};:READ?")
   for student in students {
     answer = read_line(student)
     if answer.count(",") + 1 != 8 * buffer_size { panic("a scan has the wrong number of fields") }
@@ -106,6 +118,54 @@ fn check_scripts_that_close_their_side(port: net.Port) {
   if tasks.within(1s, () => patient.next() catch _ { none }) is :whole(_) {
     panic("the server didn't wait for an answer that's due within ten minutes")
   }
+}
+
+// One trigger for each reading, with plenty of time between them.
+data Triggers { setup: Text, count: Int, gap: Duration }
+
+const unhurried = Triggers { setup: "CONF:VOLT 10,(@101)", count: 10, gap: 100ms }
+
+// With a reading of a whole cycle, a hiccup of 3 ms in the system would cost one of these.
+const brisk = Triggers {
+  setup: "CONF:VOLT 10,(@101);:VOLT:NPLC MIN;:ROUT:CHAN:DEL 0",
+  count: 20,
+  gap: 30ms,
+}
+
+fn check_triggers_on_our_bench(port: net.Port) {
+  scan = "CONF:TEMP RTD,(@307);:SAMP:COUN 10000"
+  check_triggers(port, unhurried, connect_class(port, 30), "{scan};:READ?")
+
+  pollers = connect_class(port, 30)
+  send_from_each(pollers, "{scan};:TEMP:NPLC 0.02;:INIT")
+  _ = tasks.sleep(5s)
+  check_triggers(port, unhurried, pollers, "DATA:POIN?")
+}
+
+fn check_triggers_beside_thermistors(port: net.Port) {
+  scan = "CONF:TEMP THER,(@201);:SAMP:COUN 10000"
+  check_triggers(port, brisk, connect_class(port, 1), "{scan};:READ?")
+}
+
+// Each of my triggers has to give a reading, though the others all send a line after my third.
+fn check_triggers(port: net.Port, triggers: Triggers, others: [net.Conn], their_line: Str) {
+  Triggers { setup, count, gap } = triggers
+  mine = net.connect("127.0.0.1", port)
+  mine.add("FORM:ELEM READ;:{setup};:TRIG:SOUR BUS;COUN {count};:INIT\n".bytes)
+  for sent in 1..=count {
+    mine.add("*TRG\n".bytes)
+    if sent == 3 { send_from_each(others, their_line) }
+    _ = tasks.sleep(gap)
+  }
+
+  mine.add("SYST:ERR:COUN?\n".bytes)
+  errors = read_line(mine)
+  if errors != "0" {
+    panic("{errors} triggers were ignored beside {their_line.first_bytes(60)}")
+  }
+
+  mine.add("FETC?\n".bytes)
+  if read_line(mine).count(",") + 1 != count { panic("a trigger gave no reading") }
 }
 
 fn ask_and_close(port: net.Port, line: Str) -> net.Conn {
