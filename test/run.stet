@@ -26,7 +26,7 @@ fn main() {
   wired = start(program, ["--listen", "127.0.0.1:{port}", "--bench", "lab.txt"])
   check_that_time_counts_from_connecting(port)
   check_a_class_filling_its_buffers(port, 3, "CONF:FRES 1e8,(@102);:FRES:NPLC MIN")
-  check_triggers_beside_thermistors(port)
+  check_triggers_beside_any_work(port)
   stop(wired)
 }
 
@@ -120,8 +120,8 @@ fn check_scripts_that_close_their_side(port: net.Port) {
   }
 }
 
-// One trigger for each reading, with plenty of time between them.
-data Triggers { setup: Text, count: Int, gap: Duration }
+// Triggers with plenty of time between them for their samples.
+data Triggers { setup: Text, count: Int, gap: Duration, samples: Int = 1 }
 
 const unhurried = Triggers { setup: "CONF:VOLT 10,(@101)", count: 10, gap: 100ms }
 
@@ -142,30 +142,61 @@ fn check_triggers_on_our_bench(port: net.Port) {
   check_triggers(port, unhurried, pollers, "DATA:POIN?")
 }
 
-fn check_triggers_beside_thermistors(port: net.Port) {
-  scan = "CONF:TEMP THER,(@201);:SAMP:COUN 10000"
-  check_triggers(port, brisk, connect_class(port, 1), "{scan};:READ?")
+// These give my own meter milliseconds of work each, so that it has to wait its turn among the
+// others.
+const laborious = Triggers {
+  setup: "CONF:FRES 1e8,(@102);:FRES:NPLC 0.05;:ROUT:CHAN:DEL 0;:SAMP:COUN 100",
+  count: 10,
+  gap: 140ms,
+  samples: 100,
 }
 
-// Each of my triggers has to give a reading, though the others all send a line after my third.
+// Tries each way for a class to keep the server busy. One's work is left running during the next.
+fn check_triggers_beside_any_work(port: net.Port) {
+  scan = "CONF:TEMP THER,(@201);:SAMP:COUN {buffer_size}"
+  check_triggers(port, brisk, connect_class(port, 1), "{scan};:READ?")
+
+  filled = "VOLT:NPLC MIN;:SAMP:COUN {buffer_size};:FORM:ELEM {all_fields};:INIT"
+  running = "{scan};:TEMP:NPLC MIN;:INIT"
+  every_channel = "ROUT:SCAN (@101:310);{":VOLT:NPLC 1;".repeat(300)}\n"
+  loads: List<(Triggers, Text, Text)> = [
+    (brisk, filled, "FETC?"),
+    (brisk, filled, "DATA:REM?"),
+    (brisk, "", every_channel.repeat(15)),
+    (brisk, "", "OOPS\n\n".repeat(10_000)),
+    (brisk, running, "*STB?"),
+    (brisk, running, "x".repeat(5000)),
+    (brisk, scan, "INIT;FETC?"),
+    (brisk, scan, "INIT;*WAI"),
+    (brisk, scan, "INIT;*OPC?"),
+    (laborious, scan, "READ?"),
+  ]
+  classes = loads.map(_ => connect_class(port, class_size))
+  for at, (_, preparation, _) in loads { send_from_each(classes[at], preparation) }
+  _ = tasks.sleep(5s)
+  for at, (triggers, _, line) in loads { check_triggers(port, triggers, classes[at], line) }
+}
+
+// Each of my triggers has to count, though the others all send a line after my third. One more
+// comes straight after my fifth, while my meter is busy, and that one alone has to be ignored.
 fn check_triggers(port: net.Port, triggers: Triggers, others: [net.Conn], their_line: Str) {
-  Triggers { setup, count, gap } = triggers
+  Triggers { setup, count, gap, samples } = triggers
   mine = net.connect("127.0.0.1", port)
   mine.add("FORM:ELEM READ;:{setup};:TRIG:SOUR BUS;COUN {count};:INIT\n".bytes)
   for sent in 1..=count {
-    mine.add("*TRG\n".bytes)
+    mine.add("*TRG\n".repeat(if sent == 5 { 2 } else { 1 }).bytes)
     if sent == 3 { send_from_each(others, their_line) }
     _ = tasks.sleep(gap)
   }
 
   mine.add("SYST:ERR:COUN?\n".bytes)
   errors = read_line(mine)
-  if errors != "0" {
+  if errors != "1" {
     panic("{errors} triggers were ignored beside {their_line.first_bytes(60)}")
   }
 
   mine.add("FETC?\n".bytes)
-  if read_line(mine).count(",") + 1 != count { panic("a trigger gave no reading") }
+  if read_line(mine).count(",") + 1 != count * samples { panic("a trigger gave no reading") }
 }
 
 fn ask_and_close(port: net.Port, line: Str) -> net.Conn {
