@@ -7,32 +7,34 @@ import ./headers { Action }
 import ./meter { Meter, carries_on, has_same_settings }
 import ./readout
 import ./scan
-import ./syntax { Statement }
+import ./syntax { Statement, Statements }
 import ./values
 
-// Runs a line, and passes on its answer piece by piece, since the whole may be very large. Each
-// command gives `output` a piece, which may be empty, and the meter's time when it was done. A
-// query that's refused gets no answer, and a command that isn't understood drops the rest of its
-// line. It uses no port, so it can reach nobody else's meter.
-pub fn run_line<E>(edit meter: Meter, line: Str, output: fn(Duration, Str) fails E) fails E
-    uses nothing {
+// A line that's being run. `statements` is none once the rest of it has been dropped.
+pub type Line { statements: Statements?, has_answered: Bool = false }
+
+pub fn Line.new(text: Str) -> Line { Line { statements: syntax.statements(text) } }
+
+// Runs the line's next command, and returns the next piece of its answer, since the whole may be
+// very large. A piece may be empty, and there's none after the last. A query that's refused gets no
+// answer, and a command that isn't understood drops the rest of its line. Long work calls `pause`
+// often. It uses no port, so it can reach nobody else's meter.
+pub fn Line.run_next(edit self, edit meter: Meter, pause: fn()) -> Text? uses nothing {
   // A refusal is reported.
-  claim after run(_, _) failed fault { Meter.report(_, fault) called }
+  claim after run(_, _, _) failed fault { Meter.report(_, fault) called }
 
-  var has_answered = false
-  for statement in syntax.statements(line) {
-    answer = run(edit meter, statement) catch fault {
-      meter.report(fault)
-      if fault.is_command_error() { break }
-      none
-    }
-
-    separator = if has_answered and answer is not none { ";" } else { "" }
-    output(meter.now, "{separator}{answer else ""}")
-    if answer is not none { has_answered = true }
+  statement = @statements?.next() else {
+    return if replace(edit @has_answered, false) { "\n" } else { none }
   }
 
-  if has_answered { output(meter.now, "\n") }
+  answer = run(edit meter, statement, pause) catch fault {
+    meter.report(fault)
+    if fault.is_command_error() { @statements = none }
+    none
+  }
+
+  text = answer else return ""
+  if replace(edit @has_answered, true) { ";{text}" } else { text }
 }
 
 spec fn waits_for_scan(statement: Statement) -> Bool {
@@ -48,7 +50,7 @@ spec fn asks_to_open_relays(statement: Statement) -> Bool {
   headers.find(statement.header) is some(:act(:open_relays | :reset))
 }
 
-fn run(edit meter: Meter, statement: Statement) -> Text? {
+fn run(edit meter: Meter, statement: Statement, pause: fn()) -> Text? {
   claim if not asks_to_drop_readings(statement) { carries_on(meter.scan, old meter.scan) }
   claim if not asks_to_open_relays(statement) { meter.keeps_held_relay(old meter) }
 
@@ -65,7 +67,7 @@ fn run(edit meter: Meter, statement: Statement) -> Text? {
   match command {
     :act(action) => {
       values.expect_none(parameters)
-      return act(edit meter, action)
+      return act(edit meter, action, pause)
     }
     :set(control) => controls.set(edit meter, control, parameters)
     :get(control) => {
@@ -86,18 +88,18 @@ fn run(edit meter: Meter, statement: Statement) -> Text? {
         if config.scans_other_than(held) { fail Fault.settings_conflict }
       })
 
-      meter.run_scan()
-      return readout.text(meter.scan.buffer, [:reading])
+      meter.run_scan(pause)
+      return readout.text(meter.scan.buffer, [:reading], pause)
     }
     :labels => return channel_controls.labels(meter, parameters)
     :close_relay => meter.close_by_hand(channel_lists.parse(values.only(parameters)))
-    :remove_readings => return remove_readings(edit meter, parameters)
+    :remove_readings => return remove_readings(edit meter, parameters, pause)
   }
 
   none
 }
 
-fn act(edit meter: Meter, action: Action) -> Text? {
+fn act(edit meter: Meter, action: Action, pause: fn()) -> Text? {
   match action {
     :identify => return "Teaching Lab,SM-30 Scanning Multimeter,0,1.0"
     :self_test => return "0"
@@ -113,20 +115,20 @@ fn act(edit meter: Meter, action: Action) -> Text? {
     :initiate => meter.initiate()
     :bus_trigger => meter.bus_trigger()
     :abort => meter.stop()
-    :fetch => return fetch(edit meter)
+    :fetch => return fetch(edit meter, pause)
     :reading_count => return "{meter.scan.buffer.size}"
     :initiate_and_fetch => {
-      meter.run_scan()
-      return fetch(edit meter)
+      meter.run_scan(pause)
+      return fetch(edit meter, pause)
     }
     :open_relays => meter.open_all()
     :closed_relays => return channel_lists.text(meter.relays.closed_channels(meter.now))
     :relay_log => return relay_log(meter)
     :line_frequency => return "{meter.mains()}"
-    :wait => meter.finish()
+    :wait => meter.finish(pause)
     :flag_completion => meter.flag_completion()
     :ask_completion => {
-      meter.finish()
+      meter.finish(pause)
       return "1"
     }
   }
@@ -134,21 +136,21 @@ fn act(edit meter: Meter, action: Action) -> Text? {
   none
 }
 
-fn fetch(edit meter: Meter) -> Text {
-  meter.finish()
+fn fetch(edit meter: Meter, pause: fn()) -> Text {
+  meter.finish(pause)
   if meter.scan.buffer.is_empty() { fail Fault.no_readings }
-  readout.text(meter.scan.buffer, meter.elements)
+  readout.text(meter.scan.buffer, meter.elements, pause)
 }
 
 // Without a count, it takes all that there are, which may be none.
-fn remove_readings(edit meter: Meter, parameters: [Text]) -> Text {
+fn remove_readings(edit meter: Meter, parameters: [Text], pause: fn()) -> Text {
   count = if parameters.is_empty() {
     meter.scan.buffer.size
   } else {
     values.integer(values.only(parameters), 1, scan.buffer_size)
   }
 
-  readout.text(meter.remove_readings(count), meter.elements)
+  readout.text(meter.remove_readings(count), meter.elements, pause)
 }
 
 // The time, channel and direction of each movement that has already happened.

@@ -194,3 +194,21 @@ test "a scan that ends early can be fetched, and isn't complete" {
   expect script.numbers("{ending};FETC?").last() == last
   expect script.ask("STAT:OPER:COND?;EVEN?;:ROUT:CLOS:STAT?") == "0;22;(@)"
 }
+
+fn pauses_in(line: Str) -> Int {
+  var script = Script()
+  _ = script.ask("SAMP:COUN 100;:INIT;*WAI")
+  script.pauses = 0
+  _ = script.ask(line)
+  script.sleep(1m)
+  script.pauses
+}
+
+test "long work pauses at least once for each reading that it takes, and each that it writes" {
+  taking = pauses_in("INIT;*WAI")
+  expect taking >= 100
+  expect pauses_in(each("INIT", "INIT;*OPC?")) == taking
+  expect pauses_in(each("FETC?", "DATA:REM?")) == 100
+  expect pauses_in(each("READ?", "INIT;FETC?")) == taking + 100
+  expect pauses_in("MEAS:VOLT? (@101:310)") >= 2 * 30
+}

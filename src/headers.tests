@@ -167,7 +167,7 @@ test "a scan and its readings carry on as if a refused command had never been se
       if script.errors() == [] { continue }
 
       // A wait is only refused once the scan has got as far as it can.
-      untouched.meter.advance(script.meter.now)
+      untouched.meter.advance(script.meter.now, () => {})
       expect script.observe() == untouched.observe()
     }
   }

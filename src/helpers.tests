@@ -5,7 +5,7 @@ import ./commands
 import ./meter { Meter }
 import ./setup { Mains }
 
-pub type Script { pub meter: Meter }
+pub type Script { pub meter: Meter, pub pauses: Int = 0 }
 
 pub fn Script.new() -> Script { Script { meter: Meter(50, seed: 1) } }
 
@@ -23,12 +23,14 @@ pub fn Script.wired(contents: Str, mains: Mains = 50) -> Script {
 
 // Sends a line, and returns its answer without the newline.
 pub fn Script.ask(edit self, line: Str) -> Text {
-  var answer = ""
-  commands.run_line(edit @meter, line, (_, output) => answer.add(output))
+  var answer = "", rest = commands.Line(line)
+  while rest.run_next(edit @meter, () => { @pauses += 1 }) is some(output) { answer.add(output) }
   answer.trim_suffix("\n")
 }
 
-pub fn Script.sleep(edit self, time: Duration) { @meter.advance(@meter.now + time) }
+pub fn Script.sleep(edit self, time: Duration) {
+  @meter.advance(@meter.now + time, () => { @pauses += 1 })
+}
 
 // Sends a query whose answer is a list of numbers.
 pub fn Script.numbers(edit self, line: Str) -> List<F64> {

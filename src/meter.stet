@@ -87,8 +87,9 @@ pub fn Meter.mains(self) -> Mains { @converter.mains }
 
 pub fn Meter.is_scanning(self) -> Bool { @run is not none }
 
-// Time never goes back, so an earlier one does nothing.
-pub fn Meter.advance(edit self, time: Duration) {
+// Time never goes back, so an earlier one does nothing. There may be thousands of readings to catch
+// up on, so it calls `pause` after each step, for the caller to attend to other things.
+pub fn Meter.advance(edit self, time: Duration, pause: fn()) {
   claim terminates
   claim @has_same_options(old self)
 
@@ -103,13 +104,14 @@ pub fn Meter.advance(edit self, time: Duration) {
 
     @now = due
     @step()
+    pause()
   }
 
   @now = max(@now, time)
 }
 
 // Runs ahead to the end of the scan. The caller has to let real time catch up with `now`.
-pub fn Meter.finish(edit self) {
+pub fn Meter.finish(edit self, pause: fn()) {
   claim terminates
   claim succeeds == (@run is none)
   claim if fails { needs_bus(@config) }
@@ -118,7 +120,7 @@ pub fn Meter.finish(edit self) {
   while @run?.due is some(due) {
     decreases @steps_left()
 
-    @advance(due)
+    @advance(due, pause)
   }
 
   // The script can't send *TRG while it waits.
@@ -160,11 +162,11 @@ pub fn Meter.initiate(edit self) {
   @status.clear_conditions()
   @run = Run { started_at: @now, due: @now }
   @await_event(:arm)
-  @advance(@now)
+  @advance(@now, () => {})
 }
 
 // Runs a whole scan, or doesn't start one if it has a conflict or would need *TRG.
-pub fn Meter.run_scan(edit self) {
+pub fn Meter.run_scan(edit self, pause: fn()) {
   claim fails == (old @run is not none or needs_bus(old @config) or (old self).is_blocked())
   claim if (old self).is_blocked() { fails Fault.settings_conflict }
   claim if fails { identical(self, old self) }
@@ -180,14 +182,14 @@ pub fn Meter.run_scan(edit self) {
   }
 
   @initiate()
-  @finish()
+  @finish(pause)
 }
 
 pub fn Meter.bus_trigger(edit self) {
   run = @run else fail Fault.trigger_ignored
   if run.due is not none { fail Fault.trigger_ignored }
   @step()
-  @advance(@now)
+  @advance(@now, () => {})
 }
 
 // Ends the scan, complete or not, and keeps the readings that it had finished.

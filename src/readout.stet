@@ -38,13 +38,16 @@ pub fn elements_text(elements: [Element]) -> Text {
   elements.map(element => syntax.short_form(element.keyword)).join(",")
 }
 
-pub fn text(readings: [Reading], elements: [Element]) -> Text {
+// It calls `pause` after each reading, since there may be thousands.
+pub fn text(readings: [Reading], elements: [Element], pause: fn()) -> Text {
   var fields = ""
   for reading in readings {
     for element in elements {
       if not fields.is_empty() { fields.push(',') }
       fields.add(field(reading, element))
     }
+
+    pause()
   }
 
   fields

@@ -36,19 +36,20 @@ pub fn handle_connection(edit connection: listener.Connection, mains: Mains, wir
   var pacer = Pacer { powered_on_at: Clock.monotonic() }
   loop {
     connection.mark_idle()
-    line = connection.read_line(max_line_size) catch :too_long {
+    bytes = connection.read_line(max_line_size) catch :too_long {
       connection.skip_line()
-      meter.advance(pacer.now())
+      meter.advance(pacer.now(), () => {})
       meter.report(:input_overrun)
       continue
     }
 
-    meter.advance(pacer.now())
-    commands.run_line(edit meter, line.utf8_lossy(), (done_at, output) => {
-      pacer.wait_until(edit connection, done_at)
+    meter.advance(pacer.now(), () => {})
+    var line = commands.Line(bytes.utf8_lossy())
+    while line.run_next(edit meter, () => {}) is some(output) {
+      pacer.wait_until(edit connection, meter.now)
       if not output.is_empty() { connection.send(output) }
       _ = tasks.yield_now()  // One long line of fetches mustn't hold up the rest of the class.
-    })
+    }
   }
 }
 
