@@ -21,6 +21,7 @@
    guessed at.
 9. On every bench that's accepted, rules 1 to 7 hold, and no measurement ends my connection.
 10. `ROUT:CLOS:STAT?` and the relay log tell me what the relays really did, whoever moved them.
+11. Nobody else's script makes my meter miss a trigger that I sent in good time.
 
 ## Other rules that a user would notice
 

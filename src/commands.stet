@@ -88,6 +88,7 @@ fn run(edit meter: Meter, statement: Statement, pause: fn()) -> Text? {
         if config.scans_other_than(held) { fail Fault.settings_conflict }
       })
 
+      prove meter.config.arm.source is :immediate and meter.config.trigger.source is :immediate
       meter.run_scan(pause)
       return readout.text(meter.scan.buffer, [:reading], pause)
     }
@@ -100,6 +101,8 @@ fn run(edit meter: Meter, statement: Statement, pause: fn()) -> Text? {
 }
 
 fn act(edit meter: Meter, action: Action, pause: fn()) -> Text? {
+  claim if fails and action is not :fetch | :wait | :ask_completion { identical(meter, old meter) }
+
   match action {
     :identify => return "Teaching Lab,SM-30 Scanning Multimeter,0,1.0"
     :self_test => return "0"

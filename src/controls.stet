@@ -12,6 +12,8 @@ import ./values
 const max_wait = 1h
 
 pub fn set(edit meter: Meter, control: Control, parameters: [Text]) {
+  claim if fails { identical(meter, old meter) }
+
   match control {
     :enable(group) => meter.set_enable(group, mask(parameters, group.max_enable))
     :service_enable => meter.set_service_enable(mask(parameters, 255))

@@ -3,6 +3,7 @@
 import cli
 import io
 import net
+import semaphore
 import tasks
 import server/listener
 import ./bench { Bench }
@@ -10,7 +11,7 @@ import ./bench_file
 import ./meter { Meter }
 import ./scan { Scan }
 import ./setup { Mains }
-import ./talk
+import ./talk { Turns }
 
 // So the claims on `store_reading` cover every reading.
 claim never uses Scan.record except [Meter.store_reading]
@@ -36,15 +37,17 @@ fn main() {
   if options.print_bench { return io.write_stdout(bench_file.text(wired)) }
 
   address = options.listen else panic("the options have no address")
-  has_listened = listener.serve(
-    address.host,
-    address.port,
-    talk.options,
-    port => Console.line("listening on {address.line_with_port(port)}"),
-    connection => talk.handle_connection(edit connection, options.mains, wired),
-    (_, _) => {},  // A script would take a parting message for the answer to its query.
-  )
-  if not has_listened { tasks.quit(1) }
+  with Turns = semaphore.Semaphore.new(1) {
+    has_listened = listener.serve(
+      address.host,
+      address.port,
+      talk.options,
+      port => Console.line("listening on {address.line_with_port(port)}"),
+      connection => talk.handle_connection(edit connection, options.mains, wired),
+      (_, _) => {},  // A script would take a parting message for the answer to its query.
+    )
+    if not has_listened { tasks.quit(1) }
+  }
 }
 
 // Returns none once it has said all that's wrong with the file.

@@ -90,7 +90,6 @@ pub fn Meter.is_scanning(self) -> Bool { @run is not none }
 // Time never goes back, so an earlier one does nothing. There may be thousands of readings to catch
 // up on, so it calls `pause` after each step, for the caller to attend to other things.
 pub fn Meter.advance(edit self, time: Duration, pause: fn()) {
-  claim terminates
   claim @has_same_options(old self)
 
   // All that's due by then gets done.
@@ -112,7 +111,6 @@ pub fn Meter.advance(edit self, time: Duration, pause: fn()) {
 
 // Runs ahead to the end of the scan. The caller has to let real time catch up with `now`.
 pub fn Meter.finish(edit self, pause: fn()) {
-  claim terminates
   claim succeeds == (@run is none)
   claim if fails { needs_bus(@config) }
   claim @has_same_options(old self)

@@ -49,6 +49,9 @@ fn Meter.enter(edit self, phase: Phase, due: Duration?) {
 // Begins the next phase, now that the current one has ended.
 fn Meter.step(edit self) {
   proved require @run is some(run) and (run.due is none or run.due == @now)
+
+  // With the `decreases` of the loops that take steps, this is why a scan can't go on forever.
+  claim terminates
   claim @steps_left() < (old self).steps_left()
 
   // Once a range has gone up, it only goes further up until the reading is taken.

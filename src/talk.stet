@@ -1,4 +1,5 @@
 // Handles one connection, which has a meter to itself.
+import semaphore
 import tasks
 import server/listener
 import ./bench { Bench }
@@ -23,11 +24,28 @@ pub const options: listener.Options = listener.Options {
   shutdown_timeout: 4s,
   files_per_connection: 0,
   memory_per_connection: 2 << 20,  // A full buffer, and one answer that holds all of it.
-  limits: tasks.Limits { cpu: :per_slice(10s), memory: 8 << 20 },
+
+  // A shutdown doesn't wait for the work of all who are queued for a turn.
+  limits: tasks.Limits { cpu: :per_slice(10s), memory: 8 << 20, stop_after_cancel: 50ms },
+
+  // A script that's kept waiting to connect can't tell, and its first triggers would pile up.
+  queues_new_callers: false,
 }
 
-// Ties the meter's time to the real clock.
-type Pacer { powered_on_at: MonotonicTime, peer_closed_at: Duration? = none }
+// Connections queue here for their turns at work. With one permit, the server looks at all of its
+// sockets between one turn and the next, however many are waiting.
+pub shared port Turns = semaphore.Semaphore
+
+const turn_length = 200us
+
+// Ties the meter's time to the real clock. Its times count from power-on.
+type Pacer {
+  powered_on_at: MonotonicTime,
+  peer_closed_at: Duration? = none,
+  turn_ends_at: Duration = 0s,
+  arrivals: Deque<Duration> = Deque(),  // When the lines that are waiting to be read came in.
+  failure: listener.EndReason? = none,  // What ended the connection while its meter was at work.
+}
 
 fn Pacer.now(self) -> Duration { Clock.monotonic() - @powered_on_at }
 
@@ -36,21 +54,60 @@ pub fn handle_connection(edit connection: listener.Connection, mains: Mains, wir
   var pacer = Pacer { powered_on_at: Clock.monotonic() }
   loop {
     connection.mark_idle()
-    bytes = connection.read_line(max_line_size) catch :too_long {
+    received: List<u8>? = connection.read_line(max_line_size) catch :too_long {
       connection.skip_line()
-      meter.advance(pacer.now(), () => {})
+      none
+    }
+
+    // A line counts from when it came, and not from when its turn does, or two triggers that were
+    // sent well apart could reach the meter together.
+    arrived_at = pacer.arrivals.pop_front() else pacer.now()
+    pacer.give_way(edit connection)
+    meter.advance(arrived_at, () => pacer.give_way(edit connection))
+    bytes = received else {
       meter.report(:input_overrun)
       continue
     }
 
-    meter.advance(pacer.now(), () => {})
     var line = commands.Line(bytes.utf8_lossy())
-    while line.run_next(edit meter, () => {}) is some(output) {
+    while line.run_next(edit meter, () => pacer.give_way(edit connection)) is some(output) {
+      if pacer.failure is some(reason) { fail reason }
       pacer.wait_until(edit connection, meter.now)
       if not output.is_empty() { connection.send(output) }
-      _ = tasks.yield_now()  // One long line of fetches mustn't hold up the rest of the class.
+      pacer.give_way(edit connection)
     }
   }
+}
+
+// If this connection's turn is over, waits for its next one.
+fn Pacer.give_way(edit self, edit connection: listener.Connection) {
+  if @now() < @turn_ends_at { return }
+  tasks.cancel_when(() => @note_arrivals(edit connection), wait_for_turn)
+  @turn_ends_at = @now() + turn_length
+}
+
+// It only fails at a shutdown, when there's nobody left to wait for.
+fn wait_for_turn() {
+  semaphore.with_permit(Turns, () => { _ = tasks.sleep(0s) }) catch _ {}
+}
+
+// Notes the time as each line comes in, until it's canceled.
+fn Pacer.note_arrivals(edit self, edit connection: listener.Connection) {
+  loop {
+    lines = connection.buffered().count(byte => byte == '\n')
+    while @arrivals.size < lines { @arrivals.push_back(@now()) }
+
+    if Net.wait_for_any([connection.socket], []) is not :ready(_) { return }
+    size = connection.buffered_size()
+
+    // This only takes in what has come, and mustn't mistake the start of our turn for a shutdown.
+    tasks.uncanceled(forever, () => @watch(edit connection, 0s)) catch reason { @failure = reason }
+
+    // The script has closed its side, or has sent all that there's room for.
+    if connection.buffered_size() == size { break }
+  }
+
+  _ = tasks.sleep(forever)
 }
 
 fn Pacer.wait_until(edit self, edit connection: listener.Connection, time: Duration) {
@@ -61,8 +118,13 @@ fn Pacer.wait_until(edit self, edit connection: listener.Connection, time: Durat
       fail listener.EndReason.closed
     }
 
-    outcome =
-      connection.wait_for(never_woken, min(time - @now(), shutdown_check_interval), () => false)
-    if outcome is :peer_closed { @peer_closed_at = @now() }
+    @watch(edit connection, min(time - @now(), shutdown_check_interval))
+  }
+}
+
+// Buffers what the script sends for a while, and notes if it closes its side.
+fn Pacer.watch(edit self, edit connection: listener.Connection, time: Duration) {
+  if connection.wait_for(never_woken, time, () => false) is :peer_closed {
+    @peer_closed_at = @now()
   }
 }
