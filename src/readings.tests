@@ -1,11 +1,13 @@
 // Compares a script's readings with a plain model of the bench, which samples each signal every
 // millisecond. It shares only the wiring table and the probes' curves with the meter.
 import math { tau }
+import random
 import ./bench { Channel, Wiring, ours }
 import ./converter
 import ./helpers { Script }
 import ./probes { Probe }
 import ./ranging
+import ./relays { Contact }
 import ./setup { Function }
 import ./waveforms { Waveform, Window }
 
@@ -70,6 +72,34 @@ fn sampled(wiring: Wiring, input: Input, start: Duration, length: Duration) -> S
   hum = if input.is_ohms { mean * wiring.hum } else { wiring.hum }
   largest = samples.map(sample => sample.abs()).max() else panic("no samples")
   Signal { mean, hum, peak: largest + hum }
+}
+
+// What the input holds at a moment.
+data Charge { amount: F64 = 0.0, at: Duration }
+
+// Moves toward the signal in small steps, and never beyond 120% of the range. Returns its mean.
+fn Charge.follow(
+  edit self,
+  wiring: Wiring,
+  input: Input,
+  range: F64,
+  until: Duration,
+  step: Duration = 2us,
+) -> F64 {
+  length = until - @at
+  var area = 0.0
+  @amount = @amount.clamp(-1.2 * range, 1.2 * range)
+  while @at < until {
+    middle = @at + step / 2
+    gap = input_at(wiring, input, middle) - @amount
+    lags = step.float_seconds() / (200e-6 + 1e-9 * ohms_at(wiring, middle))
+    share = -(-lags).expm1()
+    area += (@amount + gap * (1.0 - share / lags)) * step.float_seconds()
+    @amount = (@amount + gap * share).clamp(-1.2 * range, 1.2 * range)
+    @at += step
+  }
+
+  area / length.float_seconds()
 }
 
 data Taken { value: F64, range: F64, start: Duration }
@@ -230,7 +260,7 @@ fn Kind.value(self, percent: Percent) -> F64 {
 
 data Sketch { kind: Kind, shape: Shape, one: Percent, other: Percent, time: Percent, hum: Percent }
 
-fn Sketch.line(self) -> Text {
+fn Sketch.line(self, channel: Int = 101) -> Text {
   (one, other) = (@kind.value(@one), @kind.value(@other))
   (low, high) = (min(one, other), max(one, other))
   seconds = F64(2 + 2 * @time * @time) / 1000.0
@@ -241,7 +271,7 @@ fn Sketch.line(self) -> Text {
     :steady | :sine | :square => "steady {one}"
   }
 
-  "101 {@kind.name} {signal} hum={10.0 * (F64(@hum) / 100.0).powi(6)}"
+  "{channel} {@kind.name} {signal} hum={10.0 * (F64(@hum) / 100.0).powi(6)}"
 }
 
 test "on any bench, a reading is the signal's mean, or an overload if its peak is out of range" (
@@ -273,6 +303,114 @@ test "on any bench, a reading is the signal's mean, or an overload if its peak i
     }
   } else {
     expect taken.value.is_near(mean, 1e-3 * taken.range)
+  }
+}
+
+fn pick<T: Copy>(edit rng: random.Rng, choices: [T]) -> T { choices[rng.below(choices.size)] }
+
+// A channel with no hum, and how a script measures it.
+data Probed { number: Int, line: Text, input: Input, aperture: Duration, delay: Duration }
+
+// It draws evenly, since generated values lean toward 0, which makes most signals steady.
+fn Probed.new(edit rng: random.Rng, number: Int) -> Probed {
+  sketch = Sketch {
+    kind: pick(edit rng, Kind.all[..] + [Kind.volts, :volts]),
+    shape: pick(edit rng, Shape.all),
+    one: rng.below(101),
+    other: rng.below(101),
+    time: pick(edit rng, [0, 1, 2, 4, 7, 15, 40, 100]),
+    hum: 0,
+  }
+
+  source = if sketch.kind is :volts { "source={pick(edit rng, [0.0, 1e6, 3e7, 1e9])}" } else { "" }
+  Probed {
+    number,
+    line: "{sketch.line(number)} {source}",
+    input: if sketch.kind is :volts | :tc { :volts } else { :two_wire },
+    aperture: pick(edit rng, [400us, 2ms, 7ms, 20ms]),
+    delay: pick(edit rng, [0s, 300us, 4ms, 30ms]),
+  }
+}
+
+// Sets the channel up, on any range.
+fn Probed.settings(self, edit rng: random.Rng) -> Text {
+  (function, ranges) = if @input.is_ohms {
+    ("RES", ["AUTO", "AUTO", "1e4", "1e7"])
+  } else {
+    ("VOLT", ["AUTO", "AUTO", "1", "100"])
+  }
+
+  "CONF:{function} {pick(edit rng, ranges)},(@{@number});:ROUT:CHAN:DEL {@delay.float_seconds()};"
+    + ":{function}:APER {@aperture.float_seconds()};:SAMP:COUN {1 + rng.below(3)}"
+}
+
+// Checks each reading in the buffer against a charge that's carried through every moment that a
+// relay was closed. `last_range` is that of the reading before, on a relay that's still closed.
+fn Script.check_charges(
+  self,
+  channels: [Probed],
+  started_at: Duration,
+  edit charge: Charge,
+  edit last_range: F64,
+) {
+  contacts = @meter.relays.contacts
+  for reading in @meter.scan.buffer {
+    start = started_at + reading.measurement.time
+    range = ranging.span(reading.measurement.range)
+    (probed, wiring) = (channels[Int(reading.channel)], @meter.bench.wiring(reading.channel))
+    at = contacts.find_last_where(contact => contact.closed_at <= start) else panic("no relay")
+    if charge.at < contacts[at].closed_at {
+      if at > 0 {
+        Contact { channel, opened_at, .. } = contacts[at - 1]
+        input = channels[Int(channel)].input
+        _ = charge.follow(@meter.bench.wiring(channel), input, last_range, opened_at else start)
+        if input != probed.input { charge.amount = 0.0 }
+      }
+
+      charge.at = contacts[at].closed_at
+      last_range = range
+    }
+
+    _ = charge.follow(wiring, probed.input, max(range, last_range), start)
+    mean = charge.follow(wiring, probed.input, range, start + probed.aperture)
+    last_range = range
+
+    // The shortest conversion's noise is 21 ppm.
+    if reading.measurement.value is :number(found) {
+      expect found.is_near(mean, range * if probed.input.is_ohms { 1e-3 } else { 1.2e-4 })
+      expect found.abs() <= 1.20012 * range
+    }
+  }
+}
+
+test "the input follows a channel until its relay opens, and the next starts from there" (
+  seed: Int,
+) {
+  var rng = random.new(seed)
+  channels = [Probed(edit rng, 101), Probed(edit rng, 102)]
+  var script = Script.wired("{channels[0].line}\n{channels[1].line}")
+  for channel in channels { _ = script.ask(channel.settings(edit rng)) }
+  _ = script.ask("ROUT:SCAN (@{pick(edit rng, ["101", "101,102"])})")
+  _ = script.ask("TRIG:COUN 3;DEL {pick(edit rng, [0, 1, 13, 90])}ms;:READ?")
+  expect script.errors() == []
+
+  var charge = Charge { at: 0s }, last_range = 0.0
+  script.check_charges(channels, 0s, edit charge, edit last_range)
+}
+
+test "an input that's closed by hand follows its signal, whenever it's read" (seed: Int) {
+  var rng = random.new(seed)
+  channel = Probed(edit rng, 101)
+  var script = Script.wired(channel.line)
+  _ = script.ask("{channel.settings(edit rng)};:ROUT:CLOS (@101)")
+  var charge = Charge { at: script.meter.now }
+  var last_range = ranging.span(script.meter.config.setup(:cell).ranger.range)
+  for _ in 0..3 {
+    script.sleep(1ms * rng.below(100))
+    started_at = script.meter.now
+    _ = script.ask("{channel.settings(edit rng)};:READ?")
+    expect script.errors() == []
+    script.check_charges([channel], started_at, edit charge, edit last_range)
   }
 }
 

@@ -55,3 +55,14 @@ test "a signal that has just come within the range leaves no more charge than th
   _ = script.ask("FORM:ELEM READ;:CONF:VOLT 1,(@110);:ROUT:CLOS (@110)")
   expect 1.0 < script.numbers("TRIG:SOUR EXT;DEL 1;:READ?")[0] < 1.2 and script.errors() == []
 }
+
+test "a hurried scan of constant signals has just this charge, hum and noise" {
+  var script = Script()
+  _ = script.ask("CONF:VOLT 1,(@106);:CONF:VOLT (@103,108);:CONF:RES (@207,206);:CONF:TEMP (@303)")
+  _ = script.ask("ROUT:SCAN (@106,108,103,207,206,303);CHAN:DEL 1ms;:SAMP:COUN 2;:FORM:ELEM READ")
+  readings = script.numbers("VOLT:NPLC 0.1;:RES:NPLC 0.3;:READ?")
+  expect readings == [
+    9.9e37, 9.9e37, 0.3799316, 0.3360719, 5.066879, 5.045966,
+    3097160.0, 6228920.0, 1003283.0, 1001230.0, 99.6034146, 99.6109756,
+  ]
+}
