@@ -22,6 +22,7 @@
 9. On every bench that's accepted, rules 1 to 7 hold, and no measurement ends my connection.
 10. `ROUT:CLOS:STAT?` and the relay log tell me what the relays really did, whoever moved them.
 11. Nobody else's script makes my meter miss a trigger that I sent in good time.
+12. While a relay is closed, the input follows its signal, whenever I choose to read it.
 
 ## Other rules that a user would notice
 
@@ -37,8 +38,11 @@
   `TEMPerature:TRANsducer` keeps them.
 - A running scan doesn't keep a silent connection open beyond an hour. A script that waits with
   `FETCh?` or `*OPC?` keeps its meter.
-- Between triggers, leftover charge stays as the last conversion left it, though the relay is still
-  closed. So a pulse that has since ended can spoil the next sweep.
+- The range limits the charge at every moment. From a relay's closing, that's the range of its first
+  reading, and until it opens, that of its last. Between two readings on a relay that stays closed,
+  it's the higher of their ranges, and closing by hand counts as a reading on the channel's range then.
+- The input keeps its charge for the 3 ms that no relay is closed. Hum is added to a reading, and
+  leaves no charge.
 - A command that isn't understood (errors -100 to -199) drops the rest of its line. One that's
   understood and refused doesn't. A line that's too long is dropped whole, with error -363.
 - The commands on one line happen at the same instant, apart from those that wait for the scan or for

@@ -70,6 +70,24 @@ pub spec fn Source.is_constant(self) -> Bool {
   self is :voltage(:steady(_), _) | :resistor(:steady(_)) | :probe(_, :steady(_)) | :open
 }
 
+// The quantity that it follows, in volts, ohms or degrees.
+pub fn Source.wave(self) -> Waveform {
+  match self {
+    :voltage(wave, _) | :resistor(wave) | :probe(_, wave) => wave
+    :open => :steady(0.0)
+  }
+}
+
+// The same source, if its wave stayed at one value.
+pub fn Source.held_at(self, value: F64) -> Source {
+  match self {
+    :voltage(_, ohms) => :voltage(:steady(value), ohms)
+    :resistor(_) => :resistor(:steady(value))
+    :probe(probe, _) => :probe(probe, :steady(value))
+    :open => :open
+  }
+}
+
 const leakage_ohms = 1e10  // The insulation across an open circuit.
 const thermocouple_ohms = 10.0
 

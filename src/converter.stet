@@ -1,7 +1,8 @@
 // The analog side of the meter, where settling, hum and noise get into a reading.
 import random
-import ./bench { Wiring }
+import ./bench { Source, Wiring }
 import ./ranging { Level, Range }
+import ./settling { Drive, Response }
 import ./setup { Delay, Function, Mains, Setup }
 import ./waveforms { Summary, Window }
 
@@ -20,7 +21,7 @@ pub type Value = number(F64) | overload
 fn signal(wiring: Wiring, function: Function, window: Window) -> Summary {
   source = wiring.source
   if function.ladder() is :ohms and source is :voltage(_, _) {
-    return bench.Source.open.ohms(window)  // A live source overpowers the test current.
+    return Source.open.ohms(window)  // A live source overpowers the test current.
   }
 
   match function {
@@ -95,7 +96,8 @@ pub fn settling_delay(setup: Setup) -> Delay {
 pub type Converter {
   pub readonly mains: Mains,
   noise: random.Rng,
-  charge: F64 = 0.0,  // What the last conversion left on the input.
+  charge: F64 = 0.0,  // What the input held at `charged_at`.
+  clamps: F64 = 0.0,  // The most that its range allowed then.
   is_charge_in_ohms: Bool = false,
   charged_at: Duration = 0s,
 }
@@ -135,8 +137,7 @@ pub fn Converter.convert(
   :number(probe.celsius(measured) else return :overload)
 }
 
-// The input starts from the old charge, as far as the range's clamps allow, and settles toward the
-// signal and its hum. Returns its mean over the window.
+// The mean of the input over a window, with the hum that reaches it.
 fn Converter.average_input(
   edit self,
   wiring: Wiring,
@@ -148,24 +149,51 @@ fn Converter.average_input(
   hum = hum_amplitude(wiring, setup.function, summary)
     * waveforms.mean_of_sine(window, line_period(@mains))
 
-  is_in_ohms = setup.function.ladder() is :ohms
-  clamps = ranging.amount_of(ranging.ceiling(setup.ranger.range))
-  old_charge = if is_in_ohms == @is_charge_in_ohms { @charge.clamp(-clamps, clamps) } else { 0.0 }
+  waiting = @follow(wiring, setup, connected_at, window.start)
+  charge = @charge
+  converting = @follow(wiring, setup, connected_at, window.end())
 
-  lag = time_constant(wiring.source.ohms(window).mean)
-  lags_waited = (window.start - max(connected_at, @charged_at)).float_seconds() / lag
-  lags_averaged = window.length.float_seconds() / lag
-  left_at_start = (-lags_waited).exp()
-  left_at_end = (-lags_waited - lags_averaged).exp()
-  left_on_average = left_at_start * waveforms.mean_of_decay(lags_averaged)
-
-  @charge = mix(summary.mean, old_charge, left_at_end).clamp(-clamps, clamps)
-  @is_charge_in_ohms = is_in_ohms
-  @charged_at = window.end()
-  mix(summary.mean + hum, old_charge, left_on_average)
+  // The hum fades in as the charge from the last conversion fades out.
+  seconds = window.length.float_seconds()
+  converting.area(charge) / seconds + hum * (1.0 - waiting.kept * converting.kept_area / seconds)
 }
 
-fn mix(from: F64, to: F64, share: F64) -> F64 { from + (to - from) * share }
+// Brings the charge up to `time`, on a channel whose relay has been closed since `connected_at`.
+pub fn Converter.follow(
+  edit self,
+  wiring: Wiring,
+  setup: Setup,
+  connected_at: Duration,
+  time: Duration,
+) -> Response {
+  is_in_ohms = setup.function.ladder() is :ohms
+  if is_in_ohms != @is_charge_in_ohms { (@charge, @clamps) = (0.0, 0.0) }
+
+  // The range may have changed at any time since the charge was last known, and most likely only
+  // just now. So a lower one doesn't drain what a relay that stayed closed held meanwhile.
+  clamps = ranging.amount_of(ranging.ceiling(setup.ranger.range))
+  limit = if connected_at <= @charged_at { max(clamps, @clamps) } else { clamps }
+
+  from = max(connected_at, @charged_at)
+  response = settling.response(wiring.source.wave(), from, time, limit, value => {
+    drive(wiring.source.held_at(value), setup.function)
+  })
+
+  @charge = response.end(@charge.clamp(-limit, limit)).clamp(-clamps, clamps)
+  @clamps = clamps
+  @is_charge_in_ohms = is_in_ohms
+  @charged_at = time
+  response
+}
+
+// It takes a constant source, for which any window will do.
+fn drive(source: Source, function: Function) -> Drive {
+  window = Window { start: 0s, length: 1s }
+  Drive {
+    target: signal(Wiring { source }, function, window).mean,
+    lag: time_constant(source.ohms(window).mean),
+  }
+}
 
 // The line runs 0.02% slow, as a real one may, so whole cycles reject hum well but not perfectly.
 fn line_period(mains: Mains) -> Duration { 1_000_200us / mains }

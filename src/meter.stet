@@ -219,7 +219,10 @@ pub fn Meter.close_by_hand(edit self, channels: [Channel]) {
 
   @now = @relays.connect(channel, @now)
   @held = channel
+
+  // The input starts from zero, on the channel's present range.
   @converter.discharge()
+  _ = @converter.follow(@bench.wiring(channel), @config.setup(channel), @now, @now)
 }
 
 pub fn Meter.open_all(edit self) {

@@ -117,6 +117,15 @@ fn Script.read_settled(edit self) -> Taken {
   }
 }
 
+// The input's mean during that reading, having started from zero as its relay closed.
+fn Script.followed(self, input: Input, taken: Taken, step: Duration) -> F64 {
+  contact = @meter.relays.contacts.last() else panic("no relay has closed")
+  wiring = @meter.bench.wiring(contact.channel)
+  var charge = Charge { at: contact.closed_at }
+  _ = charge.follow(wiring, input, taken.range, taken.start, step)
+  charge.follow(wiring, input, taken.range, @meter.now, step)
+}
+
 // Those that change are read at several points of their period, for a short and a long time. The
 // sine wave is also read all through its fall past zero, where it crosses a thermocouple's span.
 fn moments(channel: Channel) -> List<(Duration, Int)> {
@@ -145,7 +154,8 @@ test "a voltage or a resistance is an overload exactly when its peak is out of r
           expect taken.value == overload
           if range == "AUTO" { expect taken.range == 1e8 }
         } else {
-          expect taken.value.is_near(signal.mean, 2e-5 * taken.range + 3e-4 * signal.hum)
+          mean = script.followed(input, taken, 250us)
+          expect taken.value.is_near(mean, 2e-5 * taken.range + 3e-4 * signal.hum)
         }
       }
     }
@@ -216,13 +226,7 @@ test "a swing beyond a probe's span is an overload, though its mean is within it
   expect script.ask("CONF:TEMP TC,(@109);:TRIG:DEL 4.983;:READ?") == "+9.90000000E+37,4.990000,109"
 }
 
-// The mean over a window, from 20,000 samples.
-fn finely_sampled(wiring: Wiring, input: Input, start: Duration, length: Duration) -> F64 {
-  step = length / 20_000
-  List.filled_by(20_000, i => input_at(wiring, input, start + step * i + step / 2)).sum() / 20_000.0
-}
-
-test "a probe that swings within a conversion gives the mean of its resistance" {
+test "a probe that swings within a conversion gives the mean in ohms, and not in degrees" {
   kind = each("rtd", "thermistor")
   signal = each(
     "square 0 100 0.006",
@@ -236,8 +240,7 @@ test "a probe that swings within a conversion gives the mean of its resistance" 
   var script = Script.wired("101 {kind} {signal}")
   _ = script.ask("CONF:FRES (@101);:FRES:NPLC {each(2, 10)}")
   taken = script.read_settled()
-  length = script.meter.now - taken.start
-  mean = finely_sampled(script.meter.bench.wiring(:cell), :four_wire, taken.start, length)
+  mean = script.followed(:four_wire, taken, 2us)
   expect taken.value.is_near(mean, 1e-5 * taken.range + 1e-5 * mean)
 }
 
@@ -274,7 +277,7 @@ fn Sketch.line(self, channel: Int = 101) -> Text {
   "{channel} {@kind.name} {signal} hum={10.0 * (F64(@hum) / 100.0).powi(6)}"
 }
 
-test "on any bench, a reading is the signal's mean, or an overload if its peak is out of range" (
+test "on any bench, a reading is the input's mean, or an overload if its peak is out of range" (
   sketch: Sketch,
   is_fixed: Bool,
 ) {
@@ -302,7 +305,7 @@ test "on any bench, a reading is the signal's mean, or an overload if its peak i
       expect taken.range == if input.is_ohms { 1e8 } else { 1e3 }
     }
   } else {
-    expect taken.value.is_near(mean, 1e-3 * taken.range)
+    expect taken.value.is_near(script.followed(input, taken, 10us), 1e-3 * taken.range)
   }
 }
 
@@ -381,6 +384,21 @@ fn Script.check_charges(
       expect found.abs() <= 1.20012 * range
     }
   }
+}
+
+// Drawn cases like these are rare, and each needs shorter steps than its wave would.
+test "the input follows a steep curve, a changing time constant and a dive within the range" {
+  (source, function, range, aperture, delay, tolerance) = each(
+    ("thermistor decay -175 1215 0.1", "RES", 1e4, 7ms, 15ms, 1.0),
+    ("ohms decay 8.7e6 4e4 0.452", "RES", 1e7, 20ms, 300us, 1e4),
+    ("ohms sine 1.7388e8 1.7379e8 0.002", "RES", 1e8, 400us, 104_200us, 1e5),
+    ("volts sine 1200 1330 0.1 source=3e7", "VOLT", 100.0, 7ms, 163ms, 2e-3),
+  )
+  var script = Script.wired("101 {source}")
+  _ = script.ask("CONF:{function} {range};:{function}:APER {aperture};:ROUT:CHAN:DEL {delay}")
+  taken = Taken { value: script.numbers("READ?")[0], range, start: 3ms + delay }
+  mean = script.followed(if function == "RES" { :two_wire } else { :volts }, taken, 2us)
+  expect taken.value.is_near(mean, tolerance)
 }
 
 test "the input follows a channel until its relay opens, and the next starts from there" (

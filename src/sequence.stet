@@ -98,6 +98,14 @@ fn Meter.accept_event(edit self, stage: Stage) {
 fn Meter.switch_channel(edit self) {
   proved require @run?.phase is some(:delaying(_) | :storing)
 
+  // The next channel starts from what the input holds as the last relay opens.
+  if @relays.contacts.last() is some(last)
+      and last.opened_at is none
+      and last.channel != @channel() {
+    setup = @config.setup(last.channel)
+    _ = @converter.follow(@bench.wiring(last.channel), setup, last.closed_at, @now)
+  }
+
   closed_at = @relays.connect(@channel(), @now)
   @enter(:switching, max(@now, closed_at))
 }

@@ -1,4 +1,5 @@
 // Checks that the input follows a changing signal, through the commands that a script would send.
+import math { tau }
 import ./helpers { Script }
 
 const slow_pulses = "110 volts square 0 5 2 source=1e8"
@@ -54,6 +55,51 @@ test "a signal that has just come within the range leaves no more charge than th
   var script = Script.wired(slow_pulses)
   _ = script.ask("FORM:ELEM READ;:CONF:VOLT 1,(@110);:ROUT:CLOS (@110)")
   expect 1.0 < script.numbers("TRIG:SOUR EXT;DEL 1;:READ?")[0] < 1.2 and script.errors() == []
+}
+
+// It falls from 1.2 V, whether or not it was read while it was high or has been since.
+test "the range limits the charge between readings too" {
+  var script = Script.wired(slow_pulses)
+  _ = script.ask("CONF:VOLT 1,(@110);:ROUT:CLOS (@110)")
+  script.sleep(each(10ms, 900ms, 1010ms))
+  _ = script.ask(each("", "READ?"))
+  script.sleep(1196ms - script.meter.now)
+  script.expect_volts("READ?", [1.2 * (-210.0 / 100.2).exp()])
+}
+
+test "a lower range doesn't drain what the input held before it was chosen" {
+  var script = Script.wired("110 volts square 0.5 5 2 source=1e8")
+  _ = script.ask("ROUT:CLOS (@110);:MEAS:VOLT? 10,(@110)")
+  script.sleep(1296ms - script.meter.now)
+  script.expect_volts("MEAS:VOLT? 1", [0.5 + 4.5 * (-310.0 / 100.2).exp()])
+}
+
+test "a wave is still followed exactly after millions of periods" {
+  (ohms, period) = (each(0.0, 1e6, 1e9), each(1001us, 7ms, 3s))
+  var script = Script.wired("101 volts sine 1 9 {period.float_seconds()} source={ohms}")
+  _ = script.ask("CONF:VOLT 10;:VOLT:APER 10.5ms;:ROUT:CHAN:DEL 0;:ROUT:CLOS (@101)")
+  script.sleep(each(1h, 1000h))
+
+  // A lag shrinks and delays a sine wave, and the conversion averages that.
+  lag = tau * (200e-6 + 1e-9 * ohms) / period.float_seconds()
+  start = tau * F64(script.meter.now.micros() % period.micros()) / F64(period.micros()) - lag.atan()
+  angle = tau * 0.0105 / period.float_seconds()
+  mean = 1.0 + 9.0 / lag.hypot(1.0) * (start.cos() - (start + angle).cos()) / angle
+  expect script.numbers("READ?")[0].is_near(mean, 1e-4)
+}
+
+test "a square wave of an odd period is high for exactly half of the time" {
+  var script = Script.wired("101 volts square -10 10 0.001001 source=1e9")
+  _ = script.ask("ROUT:CLOS (@101)")
+  script.sleep(1m)
+  script.expect_volts("CONF:VOLT 10;:VOLT:APER 20.02ms;:READ?", [0.0])
+}
+
+// Its mean resistance in the first conversion would take a twentieth of a second to settle.
+test "a resistance that has dropped settles as fast as its new value does" {
+  var script = Script.wired("101 ohms square 1000 1e8 0.4")
+  _ = script.ask("CONF:FRES 1e8;:FRES:NPLC 15;:ROUT:CHAN:DEL 0;:ROUT:CLOS (@101);:READ?")
+  expect script.numbers("CONF:FRES 1e4;:ROUT:CHAN:DEL 0;:READ?")[0].is_near(1000.0, 0.1)
 }
 
 test "a hurried scan of constant signals has just this charge, hum and noise" {

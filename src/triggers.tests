@@ -40,7 +40,7 @@ test "the external trigger follows the pulse generator's rising edges" {
 
   // The third sample of each sweep straddles the falling edge.
   expect helpers.column(fields, 0).map(volts => volts.round())
-    == [8.0, 8.0, 1.0, 0.0, 8.0, 8.0, 2.0, 0.0]
+    == [8.0, 8.0, 1.0, 0.0, 8.0, 8.0, 3.0, 0.0]
 }
 
 test "the external trigger keeps the period of whatever square wave is on channel 110" {
