@@ -212,3 +212,29 @@ test "long work pauses at least once for each reading that it takes, and each th
   expect pauses_in(each("READ?", "INIT;FETC?")) == taking + 100
   expect pauses_in("MEAS:VOLT? (@101:310)") >= 2 * 30
 }
+
+test "a huge number is out of range, and its line carries on" {
+  var script = Script()
+  _ = script.ask("TRIG:DEL 1E400;COUN 3")
+  expect script.errors() == [-222]
+  expect script.ask("TRIG:COUN?;DEL?") == "3;+0.00000000E+00"
+}
+
+test "a number is out of range however large it is, and a data type error only if it's garbled" {
+  (line, errors): (Str, List<Int>) = each(
+    ("TRIG:DEL -1E400", [-222]),
+    ("TRIG:DEL 1E99999999999999999999", [-222]),
+    ("SAMP:COUN 1E400", [-222]),
+    ("VOLT:RANG 1E400", [-222]),
+    ("*ESE 1E400", [-222]),
+    ("DATA:REM? 1E400", [-222]),
+    ("ROUT:SCAN (@101:99999999999999999999)", [-222]),
+    ("TRIG:DEL 1E400us", [-222]),
+    ("TRIG:DEL 1E400V", [-131]),
+    ("TRIG:DEL 1E-400", []),
+    ("TRIG:DEL 1.2.3", [-104]),
+  )
+  var script = Script()
+  _ = script.ask(line)
+  expect script.errors() == errors
+}
