@@ -28,7 +28,10 @@ pub fn split_last(parameters: [Text]) -> ([Text], ScanList?) {
 }
 
 fn parse_channel(text: Str) -> Channel {
-  number = text.trim().to_int() else fail Fault.wrong_data_type
+  number = text.trim().parse_int() catch reason {
+    fail if reason is :too_large { Fault.out_of_range } else { Fault.wrong_data_type }
+  }
+
   Channel.from_number(number) else fail Fault.out_of_range
 }
 

@@ -44,7 +44,13 @@ pub fn number(text: Str, limits: Limits) -> F64 {
 
   last_digit =
     text.bytes.find_last_where(c => c.is_digit() or c == '.') else fail Fault.wrong_data_type
-  written = text[..last_digit + 1].to_float() else fail Fault.wrong_data_type
+  written = text[..last_digit + 1].parse_float() catch reason {
+    match reason {
+      :malformed => fail Fault.wrong_data_type
+      :too_large => F64.infinity()  // Whatever its sign, it's beyond every limit.
+    }
+  }
+
   power = suffix_power(text[last_digit + 1..].trim().upper_ascii(), limits.unit)
   value = if power < 0 { written / F64(10).powi(-power) } else { written * F64(10).powi(power) }
   if not (limits.low <= value <= limits.high) { fail Fault.out_of_range }
