@@ -2,11 +2,7 @@
 
 ## Open questions about the spec
 
-- **What should happen when a command needs a second relay while one is closed by hand?** The ticket
-  has `ROUT:CLOS` close all that's listed, and keeps a relay closed through any scan, but rule 1 never
-  lets two be closed. So these are refused with -221, and nothing moves: `ROUT:CLOS` of several
-  channels, `ROUT:CLOS` of another channel, and `INIT`, `READ?` or `MEAS?` of a list with any other
-  channel. The other choice is to open the first relay, which the student was told would stay closed.
+None.
 
 ## Rules that must always hold
 
@@ -67,13 +63,18 @@
   hand. One that hasn't closed by then never does.
 - A relay that's closed by hand stays closed until `ROUT:OPEN:ALL` or `*RST`, even if a full buffer
   stops a scan. Closing it again takes no time, and leaves its charge alone.
-- The input starts from zero as a relay is closed by hand, and no scan discharges it. Changing between
-  volts and ohms still does, and it then settles from the end of the last conversion.
+- A command that needs a second relay while one is closed by hand is refused with -221, and moves
+  nothing. That's `ROUT:CLOS` of another channel or of several, and `INIT`, `READ?` or `MEAS?` of a list
+  with any other channel.
+- The input starts from zero as a relay is closed by hand, and starting a scan doesn't discharge it.
+  But an overload drains it to 120% of that range, and changing between volts and ohms drains it to
+  zero. It then settles from the end of the overload, or of the last conversion before the change.
 - `ROUT:CLOS` and `ROUT:OPEN:ALL` change no setting, reading or status bit. During a scan they're
   refused with -221, but an error in their parameters comes first.
 - While a relay is closed by hand, `CONF` and `ROUT:SCAN` may still list other channels. The -221 for
   scanning them comes ahead of any deadlock error, and the last scan's readings stay.
-- A script that closes its sending side still gets answers that are due within ten minutes.
+- A script that closes its sending side is hung up on as soon as it waits for something that's due
+  more than ten minutes after the close.
 - On a bench with no edges, the -221 for `EXT` on either layer comes ahead of any deadlock error, and
   the last scan's readings stay.
 - A reading averages a probe's volts or ohms, and not its temperature. So a thermistor that swings

@@ -183,6 +183,14 @@ test "a resistance leaves no charge for a voltage, even with the relay closed by
   expect 0.124 < script.numbers("MEAS:VOLT? 10,(@108)")[0] < 0.125
 }
 
+test "an overload drains the input to its range's limit, even with the relay closed by hand" {
+  var script = Script.wired("101 volts steady 5 source=1e9")
+  _ = script.ask("ROUT:CLOS (@101)")
+  script.sleep(1m)
+  expect script.numbers("MEAS:VOLT? 1") == [9.9e37]
+  expect script.numbers("MEAS:VOLT? 10")[0].is_near(5.0 - 3.8 * (-0.014).exp(), 1e-3)
+}
+
 const relay_commands: [Str] = [
   "ROUT:CLOS (@101)",
   "ROUT:CLOS (@108)",
