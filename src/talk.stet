@@ -73,8 +73,8 @@ pub fn handle_connection(edit connection: listener.Connection, mains: Mains, wir
     while line.run_next(edit meter, () => pacer.give_way(edit connection)) is some(output) {
       if pacer.failure is some(reason) { fail reason }
       pacer.wait_until(edit connection, meter.now)
+      pacer.give_way(edit connection)  // A whole class's long answers may fall due together.
       if not output.is_empty() { connection.send(output) }
-      pacer.give_way(edit connection)
     }
   }
 }
