@@ -1,5 +1,5 @@
 // Closes relays by hand, through the commands that a script would send.
-import ./helpers { Script }
+import ./helpers { Script, overload }
 
 const relay_queries = "ROUT:CLOS:STAT?;:DIAG:REL:LOG?"
 
@@ -166,7 +166,7 @@ test "the input starts from zero as the relay closes, whatever was read before" 
 
 test "charge carries from scan to scan as it does between triggers" {
   // With a time constant of a second, it's still settling all the way through.
-  var triggered = Script.wired("101 volts steady 5 source=1e9")
+  var triggered = Script("101 volts steady 5 source=1e9")
   _ = triggered.ask("CONF:VOLT 10,(@101);:FORM:ELEM READ")
   var by_hand = copy triggered
   expected = triggered.numbers("TRIG:COUN 5;:READ?")
@@ -184,10 +184,10 @@ test "a resistance leaves no charge for a voltage, even with the relay closed by
 }
 
 test "an overload drains the input to its range's limit, even with the relay closed by hand" {
-  var script = Script.wired("101 volts steady 5 source=1e9")
+  var script = Script("101 volts steady 5 source=1e9")
   _ = script.ask("ROUT:CLOS (@101)")
   script.sleep(1m)
-  expect script.numbers("MEAS:VOLT? 1") == [9.9e37]
+  expect script.numbers("MEAS:VOLT? 1") == [overload]
   expect script.numbers("MEAS:VOLT? 10")[0].is_near(5.0 - 3.8 * (-0.014).exp(), 1e-3)
 }
 
@@ -211,24 +211,13 @@ const relay_commands: [Str] = [
 // Too few to fill the log.
 data Session { steps: List<(u8, u8)> } where steps.size <= 40
 
-// Plays the log back, and returns what it leaves closed, as a list.
+// What the log leaves closed, as a list.
 fn Script.closed_by_log(edit self) -> Text {
-  log = @ask("DIAG:REL:LOG?")
-  if log.is_empty() { return "(@)" }
-  var closed = "", free_at = 0.0
-  for fields in log.split(',').list().chunks(3) {
-    time = fields[0].to_float() else panic("no time")
-    if fields[2] == "CLOSE" {
-      expect closed == "" and time > free_at + 0.00299
-      closed = fields[1]
-    } else {
-      expect closed == fields[1]
-      closed = ""
-      free_at = time
-    }
+  if @checked_relay_log().last() is some(last) and last.is_closing {
+    "(@{last.channel})"
+  } else {
+    "(@)"
   }
-
-  "(@{closed})"
 }
 
 test "the state and the log agree, and only ever show one relay, whoever moves it" (

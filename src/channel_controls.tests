@@ -1,4 +1,4 @@
-import ./helpers { Script }
+import ./helpers { Script, overload }
 
 test "a setting applies to the listed channels, or else to the scan list" {
   var script = Script()
@@ -16,7 +16,7 @@ test "the aperture and the line cycles are one setting" {
 }
 
 test "the shortest aperture that a 60 Hz meter reports can be set" {
-  var script = Script { meter: Meter(60, seed: 1) }
+  var script = Script(mains: 60)
   expect script.ask("VOLT:APER MIN;APER?") == "+3.33000000E-04"
   expect script.ask("VOLT:APER DEF;APER 333us;NPLC?") == "+2.00000000E-02"
   expect script.ask("VOLT:APER 332us;:SYST:ERR?") == `-222,"Data out of range"`
@@ -52,7 +52,7 @@ test "a measurement gives just the values" {
     ("VOLT:DC? 100 mV,(@104)", 2.5e-3, 2e-6),
     ("RES? AUTO,(@202)", 100.67, 2e-3),
     ("FRES? 1 MOHM,(@206)", 998_400.0, 20.0),
-    ("RES? (@210)", 9.9e37, 0.0),
+    ("RES? (@210)", overload, 0.0),
     ("TEMP? (@302)", 0.0, 0.05),
     ("TEMP? RTD,(@308)", 180.0, 0.05),
     ("TEMP? thermistor,(@309)", 48.5, 0.05),

@@ -1,4 +1,3 @@
-import ./bench { Wiring }
 import ./helpers { Script }
 
 test "a header may be short or long, in any case, but nothing between" {
@@ -95,9 +94,9 @@ test "a script can ask what's wired to a channel" {
 }
 
 test "a meter plays the bench that it was given, before and after a reset" {
-  var script = Script.rewired(:cell, Wiring { source: :resistor(:steady(470.0)), label: "load" })
+  var script = Script("101 ohms steady 470 label=\"load\"\n102 volts steady 10 label=\"supply\"")
   for _ in 0..2 {
-    expect script.ask("ROUT:CHAN:LAB? (@101,102)") == `"load","10 V reference"`
+    expect script.ask("ROUT:CHAN:LAB? (@101,102)") == `"load","supply"`
     expect script.numbers("MEAS:FRES? (@101);*RST")[0].is_near(470.0, 0.05)
   }
 }

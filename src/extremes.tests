@@ -1,7 +1,5 @@
 // Measures the largest, smallest, fastest and slowest signals that a bench file allows.
-import ./helpers { Script }
-
-const overload = 9.9e37
+import ./helpers { Script, overload }
 
 // Each kind at its limits, with each signal at its own.
 fn extreme_sources() -> List<Text> {
@@ -27,7 +25,7 @@ fn extreme_sources() -> List<Text> {
 
 test "any function gives each of its readings on any source, and spoils no later one" {
   (source, hum) = (each(extreme_sources()), each(0, 10))
-  var fresh = Script.wired("101 {source} hum={hum}\n102 ohms steady 470", mains: 60)
+  var fresh = Script("101 {source} hum={hum}\n102 ohms steady 470", mains: 60)
 
   // The slowest sine wave is then at its start, its crest and its trough.
   for wait in [0s, 6h, 18h - 30ms] {
@@ -58,7 +56,7 @@ test "any function gives each of its readings on any source, and spoils no later
 }
 
 test "any source that's closed by hand can be read with one function after another" {
-  var script = Script.wired("101 {each(extreme_sources())} hum={each(0, 10)}")
+  var script = Script("101 {each(extreme_sources())} hum={each(0, 10)}")
   _ = script.ask("ROUT:CLOS (@101)")
   queries = ["VOLT? MAX", "VOLT? MIN", "TEMP? TC", "RES?", "TEMP? THER", "FRES? MIN", "TEMP? RTD"]
   for wait in [0s, 6h] {
@@ -70,7 +68,7 @@ test "any source that's closed by hand can be read with one function after anoth
 }
 
 test "a resistance far beyond the highest range is an overload" {
-  var script = Script.wired(
+  var script = Script(
     "101 {each("thermistor steady -200", "ohms steady 1e10 hum=10", "open hum=10", "volts steady 1 hum=10")}"
   )
   expect script.numbers("MEAS:{each("RES?", "FRES?", "TEMP? RTD", "TEMP? THER")}") == [overload]
@@ -78,7 +76,7 @@ test "a resistance far beyond the highest range is an overload" {
 
 // It's within 0.002 Ω of zero for 12 ms either side of its trough.
 test "a large, slow sine wave is still exact in the shortest conversion" {
-  var script = Script.wired("101 ohms sine 5e9 5e9 86400 hum=10")
+  var script = Script("101 ohms sine 5e9 5e9 86400 hum=10")
   _ = script.ask("CONF:FRES 100;:FRES:NPLC MIN;:ROUT:CHAN:DEL 5ms;:SAMP:COUN 20;:FORM:ELEM READ")
   script.sleep(18h - 12ms)
   expect script.numbers("READ?").all(ohms => ohms.abs() < 0.02)
@@ -86,7 +84,7 @@ test "a large, slow sine wave is still exact in the shortest conversion" {
 
 // At 5e21 Ω its time constant is thousands of years.
 test "the coldest thermistor holds the last channel's charge" {
-  var script = Script.wired("101 volts steady 5\n102 thermistor steady -200")
+  var script = Script("101 volts steady 5\n102 thermistor steady -200")
   _ = script.ask(
     "CONF:VOLT 10,(@101,102);:VOLT:NPLC {each(0.02, 0.03, 1.0)},(@102);:FORM:ELEM READ"
   )

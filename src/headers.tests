@@ -1,7 +1,6 @@
 import tasks
 import ./bench { Channel }
 import ./helpers { Script }
-import ./meter { Meter }
 
 const odd_parameters: [Str] = [
   "", "0", "1", "-1", "MIN", "MAX", "DEF", "1e308", "1e-320", "ON", "AUTO", "BUS", "RTD", "TIME",
@@ -55,7 +54,7 @@ const numeric_headers: List<Text> = all_headers.filter(header => match find(head
 
 // A meter on each power line, whose scan list has a channel of every function.
 fn each_mixed_meter() -> Script {
-  var script = Script { meter: Meter(each(50, 60), seed: 1) }
+  var script = Script(mains: each(50, 60))
   _ = script.ask(
     "CONF:RES (@201);:CONF:FRES (@202);:CONF:TEMP (@301);:ROUT:SCAN (@101,201,202,301)"
   )

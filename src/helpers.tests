@@ -1,24 +1,19 @@
 // Drives a meter by its commands, with no network.
-import ./bench { Channel, Wiring }
+import ./bench
 import ./bench_file
 import ./commands
 import ./meter { Meter }
 import ./setup { Mains }
 
+// What an overload reads as.
+pub const overload = 9.9e37
+
 pub type Script { pub meter: Meter, pub pauses: Int = 0 }
 
-pub fn Script.new() -> Script { Script { meter: Meter(50, seed: 1) } }
-
-// A meter on our bench, with one channel wired another way.
-pub fn Script.rewired(channel: Channel, wiring: Wiring) -> Script {
-  var wired = bench.ours
-  wired.wiring(channel) = wiring
-  Script { meter: Meter(50, seed: 1, wired) }
-}
-
-// A meter on the bench that a file describes.
-pub fn Script.wired(contents: Str, mains: Mains = 50) -> Script {
-  Script { meter: Meter(mains, seed: 1, bench_file.parse(contents)) }
+// A fresh meter, on the bench that a file's text describes, or else on our own.
+pub fn Script.new(bench_text: Str? = none, mains: Mains = 50) -> Script {
+  wired = if bench_text is some(contents) { bench_file.parse(contents) } else { bench.ours }
+  Script { meter: Meter(mains, seed: 1, wired) }
 }
 
 // Sends a line, and returns its answer without the newline.
@@ -33,8 +28,10 @@ pub fn Script.sleep(edit self, time: Duration) {
 }
 
 // Sends a query whose answer is a list of numbers.
-pub fn Script.numbers(edit self, line: Str) -> List<F64> {
-  @ask(line).split(',').map(field => field.to_float() else panic("an answer isn't a number"))
+pub fn Script.numbers(edit self, line: Str) -> List<F64> { parse_numbers(@ask(line)) }
+
+pub fn parse_numbers(answer: Str) -> List<F64> {
+  answer.split(',').map(field => field.to_float() else panic("an answer isn't a number"))
 }
 
 // One field of each reading, from an answer that has a value, a time and a channel for each.
@@ -48,4 +45,27 @@ pub fn Script.errors(edit self) -> List<Int> {
     if code == 0 { return codes }
     codes.push(code)
   }
+}
+
+pub data Movement { seconds: F64, channel: Text, is_closing: Bool }
+
+// Reads the relay log, and checks that each relay opened 3 ms before the next one closed.
+pub fn Script.checked_relay_log(edit self) -> List<Movement> {
+  log = @ask("DIAG:REL:LOG?")
+  if log.is_empty() { return [] }
+  var movements = List<Movement>()
+  for at, fields in log.split(',').list().chunks(3).list() {
+    seconds = fields[0].to_float() else panic("a movement has no time")
+    is_closing = at % 2 == 0
+    expect fields[2] == if is_closing { "CLOSE" } else { "OPEN" }
+    if is_closing {
+      expect seconds > (movements.last()?.seconds else 0.0) + 0.00299
+    } else {
+      expect fields[1] == movements[at - 1].channel
+    }
+
+    movements.push(Movement { seconds, channel: fields[1], is_closing })
+  }
+
+  movements
 }

@@ -3,6 +3,7 @@ import tasks
 import server/scenarios {
   CommandResult, checkpoint, run_command, send_sigterm, wait, write_bytes, write_file,
 }
+import ./helpers { overload, parse_numbers }
 
 fn with_server(scenario: fn()) {
   scenarios.run(main, settings: ["--listen", "127.0.0.1:8090"], scenario)
@@ -206,19 +207,19 @@ fn with_bench(contents: Str, scenario: fn()) {
   )
 }
 
-fn numbers(connection: Str, query: Str) -> List<F64> {
-  answer = write_bytes(connection, "{query}\n", 10s).bytes().utf8_lossy()
-  answer.trim().split(',').map(field => field.to_float() else panic("an answer isn't a number"))
+// Sends a query on the named connection, and allows ten seconds for its scan.
+fn ask_numbers(connection: Str, query: Str) -> List<F64> {
+  parse_numbers(write_bytes(connection, "{query}\n", 10s).bytes().utf8_lossy().trim())
 }
 
 test "the meter plays the signals and labels in a teacher's file" with scenarios {
   with_bench(lab, () => {
-    expect numbers("a", "MEAS:VOLT? (@101)")[0].is_near(3.3, 1e-3)
+    expect ask_numbers("a", "MEAS:VOLT? (@101)")[0].is_near(3.3, 1e-3)
     expect send("a", "ROUT:CHAN:LAB? (@101,102,104)\n") == "\"logic #1, 3.3 V\",\"\",\"nothing\"\n"
-    expect numbers("a", "MEAS:RES? (@301)")[0].is_near(470.8, 0.05)
-    expect numbers("a", "MEAS:FRES? (@301,302)") is [ohms, open]
+    expect ask_numbers("a", "MEAS:RES? (@301)")[0].is_near(470.8, 0.05)
+    expect ask_numbers("a", "MEAS:FRES? (@301,302)") is [ohms, open]
       and ohms.is_near(470.0, 0.05)
-      and open == 9.9e37
+      and open == overload
   })
 }
 
@@ -226,7 +227,7 @@ test "each script's capacitor discharges from when it connects" with scenarios {
   with_bench(lab, () => {
     _ = simulate(only: [], () => tasks.map_index(3, i => {
       _ = tasks.sleep(1500ms * i)
-      rows = numbers(
+      rows = ask_numbers(
         "student-{i}",
         "CONF:VOLT (@102);:TRIG:SOUR TIM;TIM 2;COUN 4;:FORM:ELEM READ,RANG;:READ?",
       )
@@ -240,7 +241,7 @@ test "each script's capacitor discharges from when it connects" with scenarios {
 test "a wired signal's hum counts toward its peak" with scenarios {
   with_bench(lab, () => {
     expect send("a", "MEAS:VOLT? 1,(@103)\n") == "+9.90000000E+37\n"
-    rows = numbers("a", "CONF:VOLT (@103);:SAMP:COUN 20;:FORM:ELEM READ,RANG;:READ?")
+    rows = ask_numbers("a", "CONF:VOLT (@103);:SAMP:COUN 20;:FORM:ELEM READ,RANG;:READ?")
     expect rows.size == 40
       and rows.chunks(2).all(row => row[0].is_near(1.19, 1e-3) and row[1] == 10.0)
   })
@@ -248,15 +249,15 @@ test "a wired signal's hum counts toward its peak" with scenarios {
 
 test "a wired probe gives its temperature, or an overload beyond its span" with scenarios {
   with_bench(lab, () => {
-    expect 89.8 < numbers("a", "MEAS:TEMP? TC,(@201)")[0] < 90.1
-    expect numbers("a", "MEAS:TEMP? THER,(@202)") == [9.9e37]
+    expect 89.8 < ask_numbers("a", "MEAS:TEMP? TC,(@201)")[0] < 90.1
+    expect ask_numbers("a", "MEAS:TEMP? THER,(@202)") == [overload]
     expect send("a", "STAT:QUES:COND?;:SYST:ERR?\n") == "16;0,\"No error\"\n"
   })
 }
 
 test "the external trigger follows a wired square wave" with scenarios {
   with_bench(lab, () => {
-    rows = numbers("a", "CONF:VOLT 10,(@110);:TRIG:SOUR EXT;COUN 3;:READ?")
+    rows = ask_numbers("a", "CONF:VOLT 10,(@110);:TRIG:SOUR EXT;COUN 3;:READ?")
     expect rows.size == 9 and rows.chunks(3).all(row => row[0].is_near(5.0, 1e-3))
     expect (rows[7] - rows[4]).round_to(6) == 0.5
   })
@@ -264,7 +265,7 @@ test "the external trigger follows a wired square wave" with scenarios {
 
 test "an empty file is a bench, which has no edges" with scenarios {
   with_bench("", () => {
-    expect numbers("a", "MEAS:VOLT? (@101)").size == 1
+    expect ask_numbers("a", "MEAS:VOLT? (@101)").size == 1
     expect send("a", "TRIG:SOUR EXT;:INIT\nSYST:ERR?;ERR:COUN?\n")
       == "-221,\"Settings conflict\";0\n"
     expect send("a", "DATA:POIN?;:STAT:OPER:COND?\n") == "1;256\n"
@@ -325,7 +326,7 @@ test "a teacher can start from our bench, as it's printed" with scenarios {
 
     scenarios.start(["--listen", "127.0.0.1:8090", "--bench", "ours.txt"])
     expect send("a", "ROUT:CHAN:LAB? (@305)\n") == "\"broken thermocouple\"\n"
-    expect 3.0 < numbers("a", "CONF:VOLT 10,(@102,108);:READ?")[3] < 3.2
+    expect 3.0 < ask_numbers("a", "CONF:VOLT 10,(@102,108);:READ?")[3] < 3.2
   })
 }
 

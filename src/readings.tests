@@ -4,14 +4,12 @@ import math { tau }
 import random
 import ./bench { Channel, Wiring, ours }
 import ./converter
-import ./helpers { Script }
+import ./helpers { Script, overload }
 import ./probes { Probe }
 import ./ranging
 import ./relays { Contact }
 import ./setup { Function }
 import ./waveforms { Waveform, Window }
-
-const overload = 9.9e37
 
 fn value_at(wave: Waveform, time: Duration) -> F64 {
   match wave {
@@ -237,7 +235,7 @@ test "a probe that swings within a conversion gives the mean in ohms, and not in
     "decay -90 1500 1",
     "decay 0 20 86400",
   )
-  var script = Script.wired("101 {kind} {signal}")
+  var script = Script("101 {kind} {signal}")
   _ = script.ask("CONF:FRES (@101);:FRES:NPLC {each(2, 10)}")
   taken = script.read_settled()
   mean = script.followed(:four_wire, taken, 2us)
@@ -287,7 +285,7 @@ test "on any bench, a reading is the input's mean, or an overload if its peak is
     each(("RES", Input.two_wire, "1e4"), ("FRES", :four_wire, "1e3"))
   }
 
-  var script = Script.wired(sketch.line())
+  var script = Script(sketch.line())
   _ = script.ask("CONF:{function} {if is_fixed { fixed } else { "AUTO" }}")
   taken = script.read_settled()
   wiring = script.meter.bench.wiring(:cell)
@@ -394,7 +392,7 @@ test "the input follows a steep curve, a changing time constant and a dive withi
     ("ohms sine 1.7388e8 1.7379e8 0.002", "RES", 1e8, 400us, 104_200us, 1e5),
     ("volts sine 1200 1330 0.1 source=3e7", "VOLT", 100.0, 7ms, 163ms, 2e-3),
   )
-  var script = Script.wired("101 {source}")
+  var script = Script("101 {source}")
   _ = script.ask("CONF:{function} {range};:{function}:APER {aperture};:ROUT:CHAN:DEL {delay}")
   taken = Taken { value: script.numbers("READ?")[0], range, start: 3ms + delay }
   mean = script.followed(if function == "RES" { :two_wire } else { :volts }, taken, 2us)
@@ -406,7 +404,7 @@ test "the input follows a channel until its relay opens, and the next starts fro
 ) {
   var rng = random.new(seed)
   channels = [Probed(edit rng, 101), Probed(edit rng, 102)]
-  var script = Script.wired("{channels[0].line}\n{channels[1].line}")
+  var script = Script("{channels[0].line}\n{channels[1].line}")
   for channel in channels { _ = script.ask(channel.settings(edit rng)) }
   _ = script.ask("ROUT:SCAN (@{pick(edit rng, ["101", "101,102"])})")
   _ = script.ask("TRIG:COUN 3;DEL {pick(edit rng, [0, 1, 13, 90])}ms;:READ?")
@@ -419,7 +417,7 @@ test "the input follows a channel until its relay opens, and the next starts fro
 test "an input that's closed by hand follows its signal, whenever it's read" (seed: Int) {
   var rng = random.new(seed)
   channel = Probed(edit rng, 101)
-  var script = Script.wired(channel.line)
+  var script = Script(channel.line)
   _ = script.ask("{channel.settings(edit rng)};:ROUT:CLOS (@101)")
   var charge = Charge { at: script.meter.now }
   var last_range = ranging.span(script.meter.config.setup(:cell).ranger.range)
@@ -441,7 +439,7 @@ test "a probe that's just beyond its span is an overload, and one that's just wi
     ("thermistor", "THER", -39.9, -40.001),
     ("thermistor", "THER", 124.9, 125.05),
   )
-  var script = Script.wired(
+  var script = Script(
     "101 {kind} steady {inside}\n102 {kind} square {min(outside, 20.0)} {max(outside, 20.0)} 0.001"
   )
   expect script.numbers("MEAS:TEMP? {keyword},(@101)")[0].is_near(inside, 0.15)
@@ -450,18 +448,18 @@ test "a probe that's just beyond its span is an overload, and one that's just wi
 
 // On average it gives 40 mV, which is about 1000 °C, but its peak is twice that.
 test "a loose contact that's read as a thermocouple is judged by its peak" {
-  var script = Script.wired("101 ohms square 10 8e6 0.002")
+  var script = Script("101 ohms square 10 8e6 0.002")
   expect script.numbers("CONF:TEMP TC;:ROUT:CHAN:DEL 1;:READ?")[0] == overload
 }
 
 test "a decay counts from power-on, and a reset doesn't restart it" {
-  var script = Script.rewired(:cell, Wiring { source: :voltage(:decay(10.0, 0.0, 2s), 0.0) })
+  var script = Script("101 volts decay 10 0 2")
   script.sleep(2s)
   expect script.numbers("*RST;MEAS:VOLT?")[0].is_near(10.0 * (-2.027 / 2.0).exp(), 1e-3)
 }
 
 test "a decay that starts out of range is an overload, though its mean is within it" {
-  var script = Script.rewired(:cell, Wiring { source: :voltage(:decay(10.0, 0.0, 20ms), 0.0) })
+  var script = Script("101 volts decay 10 0 0.02")
   expect script.numbers("CONF:VOLT 1;:VOLT:NPLC 100;:READ?")[0] == overload
 }
 

@@ -1,5 +1,5 @@
 // Checks the rules of NOTES.md on whole scans, through the commands that a script would send.
-import ./helpers { Script }
+import ./helpers { Script, overload }
 
 // `peak` is the signal with its hum, worked out by hand, or none if it isn't steady.
 table Fixture | number: Int | function: Str | peak: F64? {
@@ -103,8 +103,8 @@ test "a scan keeps every rule, however it's set up" (request: Request, pace: Cho
     own_rows = rows.filter(row => row.channel == F64(fixture.number))
     for row in own_rows {
       expect row.range == own_rows[0].range
-      expect (row.value == 9.9e37) == (peak > 1.2 * row.range)
-      expect row.value == 9.9e37 or row.value.abs() < 1.201 * row.range
+      expect (row.value == overload) == (peak > 1.2 * row.range)
+      expect row.value == overload or row.value.abs() < 1.201 * row.range
     }
   }
 }
@@ -128,7 +128,7 @@ test "a steady signal at a range's border keeps one range, from whichever side i
     "decay 1.19 0.995 0.05",
     "decay 1.01 1.21 0.05",
   )
-  var script = Script.wired("101 volts {signal} source={each(0.0, 1e9)}\n102 volts steady 900")
+  var script = Script("101 volts {signal} source={each(0.0, 1e9)}\n102 volts steady 900")
   _ = script.ask("VOLT:RANG {each(0.1, 1000.0)};RANG:AUTO ON;:VOLT:NPLC {each(0.02, 1.0)}")
   ranges = script.numbers("ROUT:SCAN (@101,102);:TRIG:COUN 50;:FORM:ELEM RANG;:READ?")
   var own = ranges.chunks(2).map(sweep => sweep[0])
@@ -149,16 +149,11 @@ test "an abort or a reset at any moment leaves the relays safe for the next scan
     var script = Script()
     _ = script.ask("CONF:VOLT 10,(@101,102);:VOLT:NPLC MIN;:ROUT:CHAN:DEL 0;:INIT")
     script.sleep(100us * tenths_of_ms)
-    log = script.ask("{command};ROUT:SCAN (@103);:INIT;*WAI;DIAG:REL:LOG?").split(',').list()
-    movements = log.chunks(3).map(fields => (fields[0].to_float() else panic("no time"), fields[2]))
+    _ = script.ask("{command};ROUT:SCAN (@103);:INIT;*WAI")
 
     // The scan that was cut short is still in the log, with each relay that it had closed.
     closings = [30, 64].count(closed_at => closed_at <= tenths_of_ms) + 1
-    expect movements.size == 2 * closings
-    for at, (time, direction) in movements {
-      expect direction == if at % 2 == 0 { "CLOSE" } else { "OPEN" }
-      if at > 0 and direction == "CLOSE" { expect time - movements[at - 1].0 > 0.00299 }
-    }
+    expect script.checked_relay_log().size == 2 * closings
   }
 }
 

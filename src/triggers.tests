@@ -1,4 +1,3 @@
-import ./bench { Wiring }
 import ./helpers { Script }
 
 // A meter that takes 3 ms to close a relay, no time to settle, and 20 ms for a reading.
@@ -44,22 +43,16 @@ test "the external trigger follows the pulse generator's rising edges" {
 }
 
 test "the external trigger keeps the period of whatever square wave is on channel 110" {
-  var script =
-    Script.rewired(:pulses, Wiring { source: :voltage(:square(-3.0, -1.0, 70_001us), 0.0) })
+  var script = Script("110 volts square -3 -1 0.070001")
   _ = script.ask("CONF:VOLT 10,(@101);:ROUT:CHAN:DEL 0;:{each("ARM", "TRIG")}:SOUR EXT;COUN 3")
   expect script.times("READ?") == [0.073001, 0.140002, 0.210003]
 }
 
 test "a scan that needs an edge is refused, unless channel 110 has a square wave of volts" {
-  source: bench.Source = each(
-    :open,
-    :voltage(:steady(5.0), 0.0),
-    :voltage(:sine(0.0, 5.0, 1s), 0.0),
-    :resistor(:square(1.0, 5.0, 1s)),
-    :probe(:thermocouple, :square(1.0, 5.0, 1s)),
-  )
+  source =
+    each("open", "volts steady 5", "volts sine 0 5 1", "ohms square 1 5 1", "tc square 1 5 1")
   (external, other) = each(("ARM", "TRIG"), ("TRIG", "ARM"))
-  var script = Script.rewired(:pulses, Wiring { source })
+  var script = Script("101 volts steady 1.5624\n110 {source}")
   _ = script.ask("READ?;:{external}:SOUR EXT;:{other}:SOUR {each("IMM", "BUS", "EXT")}")
   expect script.errors() == []
   expect script.ask("{each("INIT", "READ?")};:DATA:POIN?;:STAT:OPER:COND?") == "1;256"
