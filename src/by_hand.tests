@@ -125,6 +125,21 @@ test "a second relay's conflict comes ahead of a deadlock" {
   expect script.errors() == [-221, -214]
 }
 
+test "a bad range comes ahead of a second relay's conflict, and neither changes a setting" {
+  var script = Script()
+  _ = script.ask("ROUT:CLOS (@108);:TRIG:SOUR BUS")
+  expect script.ask("MEAS:VOLT? 2000,(@101)") == "" and script.errors() == [-222]
+  expect script.ask("MEAS:VOLT? 10,(@101)") == "" and script.errors() == [-221]
+  expect script.ask("TRIG:SOUR?;:ROUT:SCAN?;CLOS:STAT?") == "BUS;(@101);(@108)"
+}
+
+test "an abort completes a waiting *OPC, and leaves the relay that's closed by hand" {
+  var script = Script()
+  expect script.ask("*CLS;ROUT:CLOS (@101);:SAMP:COUN 100;:INIT;*OPC;*ESR?") == "0"
+  expect script.ask("ABOR;*ESR?;:STAT:OPER:COND?;:ROUT:CLOS:STAT?") == "1;0;(@101)"
+  expect script.errors() == []
+}
+
 test "a scan straight after closing reads as a fresh scan does, but 3 ms sooner" {
   (closing, time) = each(("ROUT:CLOS (@108);:", 0.004), ("", 0.007))
   var script = Script()

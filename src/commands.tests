@@ -1,4 +1,4 @@
-import ./helpers { Script }
+import ./helpers { Script, overload }
 
 test "a header may be short or long, in any case, but nothing between" {
   var script = Script()
@@ -99,6 +99,16 @@ test "a meter plays the bench that it was given, before and after a reset" {
     expect script.ask("ROUT:CHAN:LAB? (@101,102)") == `"load","supply"`
     expect script.numbers("MEAS:FRES? (@101);*RST")[0].is_near(470.0, 0.05)
   }
+}
+
+test "a teacher's bench has our channels, but none of our wiring" {
+  var script = Script(`210 ohms steady 470 label="load"`)
+  expect script.ask("ROUT:SCAN?") == "(@101)"
+  expect script.ask("ROUT:CHAN:LAB? (@101,209,210)") == `"nothing","nothing","load"`
+  expect script.numbers("MEAS:FRES? (@210:209)") is [load, open]
+    and load.is_near(470.0, 0.05)
+    and open == overload
+  expect script.errors() == []
 }
 
 test "a second INIT is refused, and loses no reading" {

@@ -452,6 +452,16 @@ test "a loose contact that's read as a thermocouple is judged by its peak" {
   expect script.numbers("CONF:TEMP TC;:ROUT:CHAN:DEL 1;:READ?")[0] == overload
 }
 
+// Both peak at 10,000 Ω, and have a mean of 5887 Ω. Only the first's hum takes it past 12,000 Ω.
+test "a changing resistance's hum is a share of its mean" {
+  thermistor = "thermistor sine 40 15 0.002"
+  var script = Script("201 {thermistor} hum=0.36\n202 {thermistor} hum=0.33")
+  expect script.numbers("MEAS:FRES? 1e4,(@201,202)") is [first, second]
+    and first == overload
+    and second.is_near(5878.0, 10.0)
+  expect script.errors() == []
+}
+
 test "a decay counts from power-on, and a reset doesn't restart it" {
   var script = Script("101 volts decay 10 0 2")
   script.sleep(2s)

@@ -74,6 +74,23 @@ test "a lower range doesn't drain what the input held before it was chosen" {
   script.expect_volts("MEAS:VOLT? 1", [0.5 + 4.5 * (-310.0 / 100.2).exp()])
 }
 
+// The input falls from 5 V if the relay closed on the 10 V range, and otherwise from 1.2 V.
+test "closing by hand counts as a reading on the channel's range then" {
+  (range, volts) = each((10, 0.7043), (1, 0.5318))
+  var script = Script("110 volts square 0.5 5 2 source=1e8")
+  script.expect_volts(
+    "CONF:VOLT {range},(@110);:ROUT:CLOS (@110);:CONF:VOLT 1;:TRIG:SOUR EXT;DEL 1.296;:READ?",
+    [volts],
+  )
+}
+
+test "a thermocouple is read in volts, so its overload drains the input to 0.12 V and not to zero" {
+  var script = Script("101 volts steady 5 source=1e9")
+  script.expect_volts("CONF:VOLT 10,(@101);:ROUT:CLOS (@101);:TRIG:DEL 1;:READ?", [3.1858])
+  script.expect_volts("MEAS:TEMP? TC", [overload])
+  script.expect_volts("MEAS:VOLT? 10", [0.1878])
+}
+
 test "a wave is still followed exactly after millions of periods" {
   (ohms, period) = (each(0.0, 1e6, 1e9), each(1001us, 7ms, 3s))
   var script = Script("101 volts sine 1 9 {period.float_seconds()} source={ohms}")

@@ -71,6 +71,13 @@ test "waiting for a scan that needs *TRG is an error, and not a hang" {
   expect script.ask("*TRG;*OPC?") == "1"
 }
 
+test "each way to start a second scan has its own error" {
+  (source, errors): (Str, List<Int>) =
+    each(("IMM", [-213, -213, -221]), ("BUS", [-213, -214, -221]))
+  var script = prepared("TRIG:SOUR {source};:INIT")
+  expect script.ask("INIT;READ?;:MEAS:VOLT?") == "" and script.errors() == errors
+}
+
 test "configuring restores immediate triggers" {
   var script = prepared("TRIG:SOUR BUS;COUN 5;:ARM:COUN 2")
   expect script.ask("CONF:VOLT;:TRIG:SOUR?;COUN?;:ARM:COUN?") == "IMM;1;1"

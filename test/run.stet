@@ -19,6 +19,7 @@ fn main() {
   check_a_class_filling_its_buffers(port, class_size, "VOLT:NPLC MIN")
   check_scripts_that_close_their_side(port)
   check_triggers_on_our_bench(port)
+  check_triggers_among_dropped_lines(port)
   stop(ours)
 
   check_the_worst_file(program)
@@ -109,6 +110,11 @@ fn check_scripts_that_close_their_side(port: net.Port) {
   piped = ask_and_close(port, "MEAS:VOLT? (@101)")
   if not read_line(piped).starts_with("+1.56") { panic("a piped script got the wrong answer") }
 
+  started_at = Clock.monotonic()
+  waiting = ask_and_close(port, "SAMP:COUN 50;:INIT\n*OPC?\nDATA:POIN?")
+  if read_to_end(waiting) != "1\n50\n" { panic("a piped script's later lines weren't answered") }
+  if Clock.monotonic() - started_at < 1s { panic("a piped script's scan was too quick") }
+
   for seconds in [3600, 610] {
     departed = ask_and_close(port, "TRIG:DEL {seconds};:READ?")
     if departed.next() is not none { panic("the server answered early") }
@@ -140,6 +146,33 @@ fn check_triggers_on_our_bench(port: net.Port) {
   send_from_each(pollers, "{scan};:TEMP:NPLC 0.02;:INIT")
   _ = tasks.sleep(5s)
   check_triggers(port, unhurried, pollers, "DATA:POIN?")
+}
+
+// Each line has its own time of arrival, even one that's empty or too long to keep.
+fn check_triggers_among_dropped_lines(port: net.Port) {
+  others = connect_class(port, 30)
+  mine = net.connect("127.0.0.1", port)
+  mine.add("FORM:ELEM READ;:CONF:VOLT 10,(@101);:TRIG:SOUR BUS;COUN 10;:INIT\n".bytes)
+  for sent in 1..=10 {
+    mine.add("{"x".repeat(5000)}\n\n*TRG\n".bytes)
+    if sent == 3 {
+      send_from_each(others, "CONF:TEMP RTD,(@307);:SAMP:COUN 10000;:READ?")
+    }
+
+    _ = tasks.sleep(100ms)
+  }
+
+  mine.add("{":SYST:ERR?;".repeat(11)}\n".bytes)
+  errors = read_line(mine)
+  if errors != `-363,"Input buffer overrun";`.repeat(10) + `0,"No error"` {
+    panic("lines that were too long left the errors {errors}")
+  }
+
+  mine.add("FETC?\n".bytes)
+  readings = read_line(mine).split(',').filter_map(field => field.to_float())
+  if readings.size != 10 or not readings.all(volts => volts.is_near(1.5624, 1e-3)) {
+    panic("triggers among dropped lines gave the readings {readings}")
+  }
 }
 
 // These give my own meter milliseconds of work each, so that it has to wait its turn among the
@@ -211,4 +244,11 @@ fn read_line(client: net.Conn) -> Text {
   var line = List<u8>()
   while not line.ends_with("\n") { line.append(client.next() else panic("the server hung up")) }
   line.utf8_lossy().trim()
+}
+
+// All that comes until the server hangs up.
+fn read_to_end(client: net.Conn) -> Text {
+  var bytes = List<u8>()
+  while client.next() is some(more) { bytes.append(more) }
+  bytes.utf8_lossy()
 }
