@@ -1,4 +1,5 @@
 import ./bench { Channel }
+import ./helpers { Script, overload }
 
 fn on_range(function: Function, range: Range, cycles: F64 = 1.0) -> Setup {
   var setup = Setup(function)
@@ -45,6 +46,45 @@ test "longer averaging and a lower range each lower the noise" {
   usual = spread(:reference, on_range(:voltage, 2), 50)
   expect (usual / spread(:reference, on_range(:voltage, 2, cycles: 16.0), 50)).is_near(4.0, 0.2)
   expect (usual / spread(:reference, on_range(:voltage, 1), 50)).is_near(10.0, 0.5)
+}
+
+fn deviation(readings: [F64]) -> F64 {
+  mean = readings.sum() / F64(readings.size)
+  (readings.sum(reading => (reading - mean).powi(2)) / F64(readings.size)).sqrt()
+}
+
+// Half a cycle of a sine wave averages up to 2/π of its amplitude, so over all phases the readings
+// deviate by 0.45 of it. The noise is under a tenth of the hum on these channels.
+test "every function picks up hum over half a line cycle, and not over a whole one" {
+  (function, choice, channel, amplitude) = each(
+    ("VOLT", "10", 103, 0.05),
+    ("RES", "1e8", 208, 0.05 * 46.6e6),
+    ("FRES", "1e7", 207, 0.02 * 10.04e6),
+    ("TEMP", "TC", 303, 1e-4 / 41e-6),
+    ("TEMP", "RTD", 308, 3e-4 * 168.48 / 0.37),  // In ohms, over the ohms for each degree.
+    ("TEMP", "THER", 309, 1e-3 / 0.0382),        // Its resistance falls by 3.82% a degree.
+  )
+  (cycles, share) = each((0.5, 0.45), (1.0, 0.0))
+  var script = Script()
+  _ = script.ask("CONF:{function} {choice},(@{channel});:{function}:NPLC {cycles};:FORM:ELEM READ")
+  readings = script.numbers("ROUT:CHAN:DEL 1;:TRIG:SOUR TIM;TIM 2.001;COUN 100;:READ?")
+  expect (deviation(readings) / amplitude).is_near(share, 0.1)
+}
+
+test "the noise is 3 ppm of the range at one cycle" {
+  var script = Script()
+  readings = script.numbers("CONF:VOLT 100,(@102);:SAMP:COUN 2000;:FORM:ELEM READ;:READ?")
+  expect deviation(readings).is_near(300e-6, 15e-6)
+}
+
+// Both peak at 10,000 Ω, and have a mean of 5887 Ω. Only the first's hum takes it past 12,000 Ω.
+test "a changing resistance's hum is a share of its mean" {
+  thermistor = "thermistor sine 40 15 0.002"
+  var script = Script("201 {thermistor} hum=0.36\n202 {thermistor} hum=0.33")
+  expect script.numbers("MEAS:FRES? 1e4,(@201,202)") is [first, second]
+    and first == overload
+    and second.is_near(5878.0, 10.0)
+  expect script.errors() == []
 }
 
 test "a hurried reading holds some of the previous channel" {

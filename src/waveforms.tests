@@ -1,3 +1,5 @@
+import ./helpers { Script }
+
 // Compares the formulas with the wave's value at every millisecond.
 test "a summary agrees with sampling the wave" (start_ms: u16, extra_ms: u8, is_square: Bool) {
   length_ms = 10 * Int(extra_ms) + 1
@@ -70,4 +72,10 @@ test "a decay's summary agrees with sampling it, as it rises or falls" (
   expect summary.mean.is_near(samples.sum() / F64(samples.size), 1e-5)
   expect summary.low.is_near(samples.min() else panic("no samples"), 0.005)
   expect summary.high.is_near(samples.max() else panic("no samples"), 0.005)
+}
+
+test "a decay counts from power-on, and a reset doesn't restart it" {
+  var script = Script("101 volts decay 10 0 2")
+  script.sleep(2s)
+  expect script.numbers("*RST;MEAS:VOLT?")[0].is_near(10.0 * (-2.027 / 2.0).exp(), 1e-3)
 }
