@@ -1,5 +1,6 @@
-// Closes relays by hand, through the commands that a script would send.
-import ./helpers { Script, overload }
+// Closes relays by hand, through the commands that a script would send. What that does to the
+// input's charge is in charge.tests.
+import ./helpers { Script }
 
 const relay_queries = "ROUT:CLOS:STAT?;:DIAG:REL:LOG?"
 
@@ -138,72 +139,6 @@ test "an abort completes a waiting *OPC, and leaves the relay that's closed by h
   expect script.ask("*CLS;ROUT:CLOS (@101);:SAMP:COUN 100;:INIT;*OPC;*ESR?") == "0"
   expect script.ask("ABOR;*ESR?;:STAT:OPER:COND?;:ROUT:CLOS:STAT?") == "1;0;(@101)"
   expect script.errors() == []
-}
-
-test "a scan straight after closing reads as a fresh scan does, but 3 ms sooner" {
-  (closing, time) = each(("ROUT:CLOS (@108);:", 0.004), ("", 0.007))
-  var script = Script()
-  fields = script.numbers("CONF:VOLT 10,(@108);:{closing}READ?")
-  expect 0.124 < fields[0] < 0.125 and fields[1..] == [time, 108.0]
-  expect script.errors() == []
-}
-
-test "an electrode that's closed by hand settles, and stays settled until it's opened" {
-  var script = Script()
-  _ = script.ask("ROUT:CLOS (@108)")
-  script.sleep(500ms)
-  expect script.numbers("MEAS:VOLT? 10,(@108)")[0].is_near(0.177, 1e-3)
-  answers = script.ask("FORM:ELEM READ;:READ?;:READ?").split(';').list()
-  expect answers.size == 2
-  for answer in answers {
-    expect answer.to_float() is some(volts) and volts.is_near(0.177, 1e-3)
-  }
-
-  expect script.ask(relay_queries) == "(@108);0.003000,108,CLOSE"
-  expect 0.124 < script.numbers("ROUT:OPEN:ALL;:READ?")[0] < 0.125
-  expect script.errors() == []
-}
-
-test "the input starts from zero as the relay closes, whatever was read before" {
-  var script = Script()
-  _ = script.ask(
-    each("MEAS:VOLT? (@102)", "MEAS:VOLT? (@108)", "ROUT:CLOS (@102);:MEAS:VOLT? (@102)")
-  )
-  script.sleep(1s)
-  _ = script.ask("ROUT:OPEN:ALL;:ROUT:CLOS (@108)")
-  wait_ms = each(0, 5, 20)
-  script.sleep(1ms * wait_ms)
-
-  // The time constant is 10.2 ms, the delay is 4 ms and the conversion takes 20 ms.
-  left = (-F64(wait_ms + 4) / 10.2).exp() * (1.0 - (-20.0 / 10.2).exp()) * 10.2 / 20.0
-  expect script.numbers("MEAS:VOLT? 10,(@108)")[0].is_near(0.177 * (1.0 - left), 2e-4)
-}
-
-test "charge carries from scan to scan as it does between triggers" {
-  // With a time constant of a second, it's still settling all the way through.
-  var triggered = Script("101 volts steady 5 source=1e9")
-  _ = triggered.ask("CONF:VOLT 10,(@101);:FORM:ELEM READ")
-  var by_hand = copy triggered
-  expected = triggered.numbers("TRIG:COUN 5;:READ?")
-
-  _ = by_hand.ask("ROUT:CLOS (@101)")
-  command = each("READ?", "MEAS:VOLT? 10", "ABOR;:ROUT:CLOS (@101);:INIT;FETC?")
-  expect List.filled_by(5, _ => by_hand.numbers(command)[0]) == expected
-  expect expected[4] > expected[0] + 0.4
-}
-
-test "a resistance leaves no charge for a voltage, even with the relay closed by hand" {
-  var script = Script()
-  _ = script.ask("ROUT:CLOS (@108);:MEAS:RES? (@108)")
-  expect 0.124 < script.numbers("MEAS:VOLT? 10,(@108)")[0] < 0.125
-}
-
-test "an overload drains the input to its range's limit, even with the relay closed by hand" {
-  var script = Script("101 volts steady 5 source=1e9")
-  _ = script.ask("ROUT:CLOS (@101)")
-  script.sleep(1m)
-  expect script.numbers("MEAS:VOLT? 1") == [overload]
-  expect script.numbers("MEAS:VOLT? 10")[0].is_near(5.0 - 3.8 * (-0.014).exp(), 1e-3)
 }
 
 const relay_commands: [Str] = [

@@ -87,23 +87,6 @@ test "a changing resistance's hum is a share of its mean" {
   expect script.errors() == []
 }
 
-test "a hurried reading holds some of the previous channel" {
-  setup = on_range(:voltage, 1)
-  (delay, expected) = each((0ms, 4.4816), (20ms, 0.7829), (200ms, 0.177))
-  var converter = Converter(50, seed: 1)
-  _ = converter.measure(:reference, setup, 0s, 10ms)
-  expect converter.measure(:electrode, setup, 1s, delay).amount().is_near(expected, 0.001)
-}
-
-test "the automatic delay is enough for a resistance" {
-  (channel, range, ohms) =
-    each((Channel.ohms_1k1, 3, 1103.0), (:ohms_10m, 7, 10.04e6), (:ohms_47m, 8, 46.6e6))
-  setup = on_range(:four_wire, range)
-  var converter = Converter(50, seed: 1)
-  reading = converter.measure(channel, setup, 0s, settling_delay(setup))
-  expect reading.amount().is_near(ohms, ohms * 3e-5)
-}
-
 test "two wires measure the leads too" {
   expect settled(:shunt, on_range(:resistance, 2)).amount().is_near(0.9, 0.002)
   expect settled(:shunt, on_range(:four_wire, 2)).amount().is_near(0.1, 0.002)
@@ -121,18 +104,4 @@ test "what's out of range is an overload" {
   expect settled(:unused, Setup(:resistance)) is :overload
   expect settled(:cell, Setup(:resistance)) is :overload
   expect settled(:broken, Setup(:temperature(:thermocouple))) is :overload
-}
-
-test "leftover charge doesn't hide a probe that's too hot" {
-  setup = on_range(:temperature(:thermistor), 4, cycles: 0.02)
-  var converter = Converter(50, seed: 1)
-  _ = converter.measure(:heat_sink, setup, 0s, 10ms)
-  expect converter.measure(:hot_plate, setup, 1s, 0s) is :overload
-}
-
-test "leftover charge can push a good probe off its scale" {
-  setup = Setup { ..Setup(:temperature(:thermocouple)), cycles: 0.02 }
-  var converter = Converter(50, seed: 1)
-  _ = converter.measure(:reference, on_range(:voltage, 1), 0s, 10ms)
-  expect converter.measure(:kettle, setup, 1s, 0s) is :overload
 }

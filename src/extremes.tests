@@ -81,12 +81,3 @@ test "a large, slow sine wave is still exact in the shortest conversion" {
   script.sleep(18h - 12ms)
   expect script.numbers("READ?").all(ohms => ohms.abs() < 0.02)
 }
-
-// At 5e21 Ω its time constant is thousands of years.
-test "the coldest thermistor holds the last channel's charge" {
-  var script = Script("101 volts steady 5\n102 thermistor steady -200")
-  _ = script.ask(
-    "CONF:VOLT 10,(@101,102);:VOLT:NPLC {each(0.02, 0.03, 1.0)},(@102);:FORM:ELEM READ"
-  )
-  expect script.numbers("READ?")[1].is_near(5.0, 0.002)
-}
