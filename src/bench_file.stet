@@ -1,13 +1,11 @@
 // A teacher's description of the bench, which has a line for each channel that's wired.
-import ./bench { Bench, Channel }
+import ./bench { Bench, unwired }
 import ./bench_lines { Line }
+import ./channels { Channel }
 
 // `number` counts from 1.
 pub data BadLine { number: Int, reason: Text }
 pub data BadLines { lines: List<BadLine> }
-
-// What a channel has if no line wires it.
-const unlisted = bench.ours.wiring(:unused)
 
 pub fn parse(contents: Str) -> Bench {
   assemble(contents.lines().map(line => bench_lines.parse(line)))
@@ -39,11 +37,11 @@ fn assemble(lines: [Line]) -> Bench {
 
   claim if succeeds {
     every channel: Channel {
-      identical(result.wiring(channel), unlisted) or any line in lines { wires(line, channel) }
+      identical(result.wiring(channel), unwired) or any line in lines { wires(line, channel) }
     }
   }
 
-  var wired = Bench { wirings: List.filled(Channel.all.size, unlisted) }
+  var wired = Bench { wirings: List.filled(Channel.all.size, unwired) }
   var line_numbers = Map<Channel, Int>(), bad_lines = List<BadLine>()
   for at, line in lines {
     invariant bad_lines.is_empty() == every earlier in 0..at { not is_bad(lines, earlier) }

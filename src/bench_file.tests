@@ -1,4 +1,5 @@
 import ./bench { Wiring }
+import ./our_bench
 
 fn bad_numbers(contents: Str) -> List<Int> {
   _ = parse(contents) catch bad { return bad.lines.map(line => line.number) }
@@ -16,9 +17,9 @@ test "lines come in any order, however they end, after any byte order mark" {
   (mark, newline) = (each("", "\u{feff}"), each("\n", "\r\n"))
   lines: List<Text> = ["310 ohms steady 5", "", "# a comment", `101 open label="a"`]
   wired = parse("{mark}{lines.join(newline)}{each("", newline)}")
-  expect wired.wiring(:hot_plate) == Wiring { source: :resistor(:steady(5.0)) }
-  expect wired.wiring(:cell) == Wiring { source: :open, label: "a" }
-  expect wired.wirings.count(wiring => wiring == unlisted) == 28
+  expect wired.wiring(:ch310) == Wiring { source: :resistor(:steady(5.0)) }
+  expect wired.wiring(:ch101) == Wiring { source: :open, label: "a" }
+  expect wired.wirings.count(wiring => wiring == unwired) == 28
 }
 
 test "every bad line is reported, counting blank ones and comments" {
@@ -34,11 +35,11 @@ test "only a good line takes its channel" {
 }
 
 test "our bench prints as thirty lines in order, which load as the same bench" {
-  lines = text(bench.ours).lines().map(line => copy line)
+  lines = text(our_bench.wired).lines().map(line => copy line)
   expect lines.map(line => line.cut(' ').0.to_int() else 0) == Channel.all.map(each => each.number)
   expect lines[7] == `108 volts steady 0.177 hum=0.02 source=10000000 label="pH electrode"`
   expect lines[24] == `305 open hum=0.05 label="broken thermocouple"`
-  expect parse(text(bench.ours)) == bench.ours
+  expect parse(text(our_bench.wired)) == our_bench.wired
 }
 
 // From 0 to 1, with all of a float's digits.

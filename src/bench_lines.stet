@@ -1,6 +1,7 @@
 // One line of a bench file, such as `101 volts steady 3.3 hum=0.01 label="logic"  # a comment`.
 import big { Integer }
-import ./bench { Channel, Source, Wiring }
+import ./bench { Source, Wiring }
+import ./channels { Channel }
 import ./waveforms { Waveform }
 
 pub type Line = blank | wires(Channel, Wiring) | bad(reason: Text)

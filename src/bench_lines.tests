@@ -28,13 +28,13 @@ test "options come in any order, and a label may hold what would end a word" {
     "\t101  volts\tsteady 1 label=\" a #1, b=c\\ \" source=50\thum=0.5# \"é",
     `101 volts steady 1 source=5e1 hum=.5 label=" a #1, b=c\ "#"`,
   )
-  expect parse(line) == :wires(:cell, Wiring {
+  expect parse(line) == :wires(:ch101, Wiring {
     source: :voltage(:steady(1.0), 50.0),
     hum: 0.5,
     label: ` a #1, b=c\ `,
   })
 
-  expect parse(`210 open label="" hum=1`) == :wires(:unused, Wiring { source: :open, hum: 1.0 })
+  expect parse(`210 open label="" hum=1`) == :wires(:ch210, Wiring { source: :open, hum: 1.0 })
 }
 
 test "a line with only spaces or a comment is blank" {

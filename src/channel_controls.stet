@@ -1,7 +1,7 @@
 // Changes and reports the settings that each channel has for itself. A channel list may come last,
 // and without one a command applies to the scan list.
-import ./bench { Channel }
 import ./channel_lists
+import ./channels { Channel }
 import ./config { Config }
 import ./converter
 import ./faults { Fault }

@@ -1,5 +1,5 @@
 // Channel lists, such as `(@101,105:103)`.
-import ./bench { Channel }
+import ./channels { Channel }
 import ./faults { Fault }
 import ./scan { ScanList }
 

@@ -346,7 +346,7 @@ test "an input that's closed by hand follows its signal, whenever it's read" (se
   var script = Script(channel.line)
   _ = script.ask("{channel.settings(edit rng)};:ROUT:CLOS (@101)")
   var charge = Charge { at: script.meter.now }
-  var last_range = ranging.span(script.meter.config.setup(:cell).ranger.range)
+  var last_range = ranging.span(script.meter.config.setup(:ch101).ranger.range)
   for _ in 0..3 {
     script.sleep(1ms * rng.below(100))
     started_at = script.meter.now

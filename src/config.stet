@@ -1,5 +1,6 @@
 // The settings that a scan runs under, as they are after a reset.
-import ./bench { Bench, Channel }
+import ./bench { Bench }
+import ./channels { Channel }
 import ./scan { Count, Plan, ScanList }
 import ./setup { Setup }
 import ./triggers { Layer, Stage }
@@ -7,7 +8,7 @@ import ./triggers { Layer, Stage }
 pub data Config {
   arm: Layer = Layer {},
   trigger: Layer = Layer {},
-  scan_list: ScanList = [Channel.cell],
+  scan_list: ScanList = [Channel.ch101],
   samples: Count = 1,
   setups: List<Setup> = Channel.all.map(_ => Setup(:voltage)),
 }

@@ -1,5 +1,5 @@
-import ./bench { Channel }
 import ./helpers { Script, overload }
+import ./our_bench { Device }
 
 fn on_range(function: Function, range: Range, cycles: F64 = 1.0) -> Setup {
   var setup = Setup(function)
@@ -7,21 +7,21 @@ fn on_range(function: Function, range: Range, cycles: F64 = 1.0) -> Setup {
   Setup { ..setup, cycles }
 }
 
-// Connects a channel at `at`, and reads it after `delay`.
+// Connects a device at `at`, and reads it after `delay`.
 fn Converter.measure(
   edit self,
-  channel: Channel,
+  device: Device,
   setup: Setup,
   at: Duration,
   delay: Duration,
 ) -> Value {
   window = Window { start: at + delay, length: setup.aperture(@mains) }
-  @convert(bench.ours.wiring(channel), setup, at, window)
+  @convert(device.wiring(), setup, at, window)
 }
 
-fn settled(channel: Channel, setup: Setup) -> Value {
+fn settled(device: Device, setup: Setup) -> Value {
   var converter = Converter(50, seed: 1)
-  converter.measure(channel, setup, 0s, 2s)
+  converter.measure(device, setup, 0s, 2s)
 }
 
 fn Value.amount(self) -> F64 {
@@ -29,9 +29,9 @@ fn Value.amount(self) -> F64 {
 }
 
 // How far apart a hundred settled readings are.
-fn spread(channel: Channel, setup: Setup, mains: Mains) -> F64 {
+fn spread(device: Device, setup: Setup, mains: Mains) -> F64 {
   var converter = Converter(mains, seed: 1)
-  readings = List.filled_by(100, i => converter.measure(channel, setup, 1001ms * i, 500ms).amount())
+  readings = List.filled_by(100, i => converter.measure(device, setup, 1001ms * i, 500ms).amount())
   (readings.max() else panic("none")) - (readings.min() else panic("none"))
 }
 
@@ -101,7 +101,7 @@ test "probes give their temperatures" {
 test "what's out of range is an overload" {
   expect settled(:negative_supply, on_range(:voltage, 1)) is :overload
   expect settled(:divider, on_range(:voltage, 0)) is :overload  // Only its hum is over 1.2 V.
-  expect settled(:unused, Setup(:resistance)) is :overload
+  expect settled(:broken, Setup(:resistance)) is :overload
   expect settled(:cell, Setup(:resistance)) is :overload
   expect settled(:broken, Setup(:temperature(:thermocouple))) is :overload
 }

@@ -1,5 +1,5 @@
 import tasks
-import ./bench { Channel }
+import ./channels { Channel }
 import ./helpers { Script }
 
 const odd_parameters: [Str] = [

@@ -1,8 +1,8 @@
 // Drives a meter by its commands, with no network.
-import ./bench
 import ./bench_file
 import ./commands
 import ./meter { Meter }
+import ./our_bench
 import ./setup { Mains }
 
 // What an overload reads as.
@@ -12,7 +12,7 @@ pub type Script { pub meter: Meter, pub pauses: Int = 0 }
 
 // A fresh meter, on the bench that a file's text describes, or else on our own.
 pub fn Script.new(bench_text: Str? = none, mains: Mains = 50) -> Script {
-  wired = if bench_text is some(contents) { bench_file.parse(contents) } else { bench.ours }
+  wired = if bench_text is some(contents) { bench_file.parse(contents) } else { our_bench.wired }
   Script { meter: Meter(mains, seed: 1, wired) }
 }
 

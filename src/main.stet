@@ -9,6 +9,7 @@ import server/listener
 import ./bench { Bench }
 import ./bench_file
 import ./meter { Meter }
+import ./our_bench
 import ./scan { Scan }
 import ./setup { Mains }
 import ./talk { Turns }
@@ -31,7 +32,7 @@ fn main() {
   wired = if options.bench is some(file) {
     load_bench(file.path(), file.text()) else tasks.quit(1)
   } else {
-    bench.ours
+    our_bench.wired
   }
 
   if options.print_bench { return io.write_stdout(bench_file.text(wired)) }

@@ -1,7 +1,8 @@
 // One whole instrument. It has no clock, and does the work that's due when it's told the time.
 part sequence, rules, range_rules
 
-import ./bench { Bench, Channel, Wiring }
+import ./bench { Bench, Wiring }
+import ./channels { Channel }
 import ./config { Config }
 import ./converter { Converter }
 import ./faults { Fault }
@@ -79,7 +80,7 @@ pub type Meter {
   claim every method except [open_all, reset, running] { @keeps_held_relay(old self) }
   claim every method except [close_by_hand, running] { old @held is not none or @held is none }
 
-pub fn Meter.new(mains: Mains, seed: Int, take wired: Bench = bench.ours) -> Meter {
+pub fn Meter.new(mains: Mains, seed: Int, take wired: Bench) -> Meter {
   Meter { bench: wired, converter: Converter(mains, seed) }
 }
 

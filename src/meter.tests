@@ -1,5 +1,7 @@
+import ./our_bench { Device }
+
 fn started(config: Config) -> Meter {
-  var meter = Meter(50, seed: 1)
+  var meter = Meter(50, seed: 1, our_bench.wired)
   meter.configure(current => current = config)
   meter.initiate()
   meter
@@ -10,7 +12,8 @@ fn Meter.times_ms(self) -> List<Int> { @scan.buffer.map(reading => reading.measu
 fn Meter.ranges(self) -> List<Int> { @scan.buffer.map(reading => reading.measurement.range) }
 
 test "a scan switches, hunts, settles and converts, and the next one remembers the ranges" {
-  var meter = started(Config { scan_list: [:cell, :bridge], samples: 2 })
+  var meter =
+    started(Config { scan_list: [Device.cell.channel, Device.bridge.channel], samples: 2 })
   meter.finish(() => {})
   expect meter.times_ms() == [3 + 10 + 4, 37, 57 + 3 + 20 + 4, 104]
   expect meter.ranges() == [1, 1, -1, -1] and meter.now == 124ms
@@ -37,7 +40,7 @@ test "an abort keeps the finished readings, and the scan doesn't count as comple
   meter.stop()
   meter.advance(1s, () => {})
   expect meter.times_ms() == [17, 37] and meter.status.register(:operation).condition == 0
-  expect meter.relays.closed_channels(59ms) == [:cell] and meter.relays.closed_channels(60ms) == []
+  expect meter.relays.closed_channels(59ms) == [:ch101] and meter.relays.closed_channels(60ms) == []
 }
 
 test "a full buffer stops the scan with an error" {
@@ -55,7 +58,7 @@ test "a running scan can't be changed or restarted" {
 }
 
 test "the range follows a changing signal, with no overload" {
-  var config = Config { scan_list: [each(Channel.sine_wave, :pulses)], samples: 200 }
+  var config = Config { scan_list: [each(Device.sine_wave, :pulses).channel], samples: 200 }
   config.setup(config.scan_list[0]) = Setup { ..Setup(:voltage), cycles: each(2.0, 45.0, 200.0) }
   var meter = started(config)
   meter.finish(() => {})

@@ -1,21 +1,27 @@
 // Compares a script's readings and overloads with the model's.
-import ./bench { Channel, ours }
+import ./channels { Channel }
 import ./converter
 import ./drawing { Sketch }
 import ./helpers { Script, overload }
 import ./model { Input, input_at, sampled }
+import ./our_bench { Device }
 import ./probes { Probe }
 import ./ranging
 import ./setup { Function }
 import ./waveforms { Window }
 
+// Three channels whose signals change, on our bench.
+const sine_wave = Device.sine_wave.channel
+const pulses = Device.pulses.channel
+const photocell = Device.photocell.channel
+
 // Those that change are read at several points of their period, for a short and a long time. The
 // sine wave is also read all through its fall past zero, where it crosses a thermocouple's span.
 fn moments(channel: Channel) -> List<(Duration, Int)> {
-  if channel is not :sine_wave | :pulses | :photocell { return [(0s, 1)] }
+  if not [sine_wave, pulses, photocell].has(channel) { return [(0s, 1)] }
   List.filled_by(12, i => (1300ms * i, 1))
     + List.filled_by(8, i => (1300ms * i, 100))
-    + List.filled_by(if channel is :sine_wave { 30 } else { 0 }, i => (3970ms + 1ms * i, 1))
+    + List.filled_by(if channel == sine_wave { 30 } else { 0 }, i => (3970ms + 1ms * i, 1))
 }
 
 test "a voltage or a resistance is an overload exactly when its peak is out of range" {
@@ -31,7 +37,7 @@ test "a voltage or a resistance is an overload exactly when its peak is out of r
         script.sleep(wait)
         _ = script.ask("CONF:{function} {range},(@{channel.number});:{function}:NPLC {cycles}")
         taken = model.read_settled(edit script)
-        signal = sampled(ours.wiring(channel), input, taken.start, 20ms * cycles)
+        signal = sampled(our_bench.wired.wiring(channel), input, taken.start, 20ms * cycles)
         if range != "AUTO" { expect taken.range == range.to_float() }
         if signal.peak > 1.2 * taken.range {
           expect taken.value == overload
@@ -58,10 +64,10 @@ test "a temperature is an overload exactly when the signal is out of range or be
       script.sleep(wait)
       _ = script.ask("CONF:TEMP {probe.keyword},(@{channel.number});:TEMP:NPLC {cycles}")
       taken = model.read_settled(edit script)
-      signal = sampled(ours.wiring(channel), input, taken.start, 20ms * cycles)
+      signal = sampled(our_bench.wired.wiring(channel), input, taken.start, 20ms * cycles)
       samples = List.filled_by(
         20 * cycles + 1,
-        ms => input_at(ours.wiring(channel), input, taken.start + 1ms * ms),
+        ms => input_at(our_bench.wired.wiring(channel), input, taken.start + 1ms * ms),
       )
       stays_in_span = samples.all(sample => probe.celsius(sample) is not none)
       if signal.peak <= 1.2 * highest_range and stays_in_span {
@@ -88,11 +94,11 @@ test "the peak that decides an overload is the largest swing either way, and the
   )
   window = Window { start: 1ms * Int(start_ms), length: 1ms * (1 + Int(extra_ms)) }
   for channel in Channel.all {
-    peak = sampled(ours.wiring(channel), input, window.start, window.length).peak
+    peak = sampled(our_bench.wired.wiring(channel), input, window.start, window.length).peak
 
     // The samples miss half a millisecond at each end, in which the sine generator moves 1.6 mV.
-    missed = if channel is :sine_wave { 1.6e-3 } else if channel is :photocell { 2.7 } else { 0.0 }
-    found = ranging.amount_of(converter.level(ours.wiring(channel), function, window))
+    missed = if channel == sine_wave { 1.6e-3 } else if channel == photocell { 2.7 } else { 0.0 }
+    found = ranging.amount_of(converter.level(our_bench.wired.wiring(channel), function, window))
     expect found.is_near(peak, missed + 1e-6 + 1e-6 * peak)
   }
 }
@@ -128,7 +134,7 @@ test "on any bench, a reading is the input's mean, or an overload if its peak is
   var script = Script(sketch.line())
   _ = script.ask("CONF:{function} {if is_fixed { fixed } else { "AUTO" }}")
   taken = model.read_settled(edit script)
-  wiring = script.meter.bench.wiring(:cell)
+  wiring = script.meter.bench.wiring(:ch101)
   samples = List.filled_by(4000, i => input_at(wiring, input, taken.start + 5us * i + 2us))
   mean = samples.sum() / 4000.0
   hum = if input.is_ohms { mean * wiring.hum } else { wiring.hum }

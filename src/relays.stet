@@ -1,5 +1,5 @@
 // The scanner's relays, which break before they make.
-import ./bench { Channel }
+import ./channels { Channel }
 
 // From one relay's opening to the next one's closing.
 pub const break_time = 3ms

@@ -1,5 +1,5 @@
 // The bookkeeping of one scan: which reading comes next, and the buffer of those already taken.
-import ./bench { Channel }
+import ./channels { Channel }
 import ./converter { Value }
 import ./ranging { Range }
 import ./setup { Function }

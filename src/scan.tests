@@ -8,7 +8,7 @@ test "readings come in the order of four nested loops" (
   width: Few,
   samples: Few,
 ) {
-  channels = copy [Channel.oven, :cell, :shunt][..width]
+  channels = copy [Channel.ch308, :ch101, :ch201][..width]
   var scan = Scan(Plan { arms, triggers, channels, samples })
   for arm in 0..arms {
     for trigger in 0..triggers {
@@ -26,7 +26,7 @@ test "readings come in the order of four nested loops" (
 }
 
 test "a full buffer takes no more until some are removed" {
-  var scan = Scan(Plan { arms: 1, triggers: 1, channels: [:cell], samples: 10_001 })
+  var scan = Scan(Plan { arms: 1, triggers: 1, channels: [:ch101], samples: 10_001 })
   for _ in 0..10_000 { expect scan.record(anything) }
   expect not scan.record(anything)
   expect scan.remove(2).map(reading => reading.place.sample) == [0, 1]
