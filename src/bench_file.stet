@@ -1,6 +1,6 @@
 // A teacher's description of the bench, which has a line for each channel that's wired.
 import ./bench { Bench, unwired }
-import ./bench_lines { Line }
+import ./bench_lines { BenchLine }
 import ./channels { Channel }
 
 // `number` counts from 1.
@@ -15,9 +15,11 @@ pub fn text(wired: Bench) -> Text {
   Channel.all.map(channel => "{bench_lines.text(channel, wired.wiring(channel))}\n").join("")
 }
 
-spec fn wires(line: Line, channel: Channel) -> Bool { line is :wires(own, _) and own == channel }
+spec fn wires(line: BenchLine, channel: Channel) -> Bool {
+  line is :wires(own, _) and own == channel
+}
 
-spec fn is_bad(lines: [Line], at: Int) -> Bool {
+spec fn is_bad(lines: [BenchLine], at: Int) -> Bool {
   match lines.get(at) {
     some(:bad(_)) => true
     some(:wires(channel, _)) => any earlier in 0..at { wires(lines[earlier], channel) }
@@ -25,7 +27,7 @@ spec fn is_bad(lines: [Line], at: Int) -> Bool {
   }
 }
 
-fn assemble(lines: [Line]) -> Bench {
+fn assemble(lines: [BenchLine]) -> Bench {
   claim fails == any at in 0..lines.size { is_bad(lines, at) }
 
   // No line is skipped or overruled, and no channel is wired without one.

@@ -4,22 +4,22 @@ import ./bench { Source, Wiring }
 import ./channels { Channel }
 import ./waveforms { Waveform }
 
-pub type Line = blank | wires(Channel, Wiring) | bad(reason: Text)
+pub type BenchLine = blank | wires(Channel, Wiring) | bad(reason: Text)
 
 data Mistake { reason: Text }
 
-data Limits { low: F64, high: F64 }
+data Bounds { low: F64, high: F64 }
 
-const volts_limits = Limits { low: -10_000.0, high: 10_000.0 }
-const ohms_limits = Limits { low: 0.0, high: 1e10 }
-const celsius_limits = Limits { low: -200.0, high: 1500.0 }
-const seconds_limits = Limits { low: 0.001, high: 86_400.0 }
-const hum_limits = Limits { low: 0.0, high: 10.0 }
-const source_limits = Limits { low: 0.0, high: 1e9 }
+const volts_bounds = Bounds { low: -10_000.0, high: 10_000.0 }
+const ohms_bounds = Bounds { low: 0.0, high: 1e10 }
+const celsius_bounds = Bounds { low: -200.0, high: 1500.0 }
+const seconds_bounds = Bounds { low: 0.001, high: 86_400.0 }
+const hum_bounds = Bounds { low: 0.0, high: 10.0 }
+const source_bounds = Bounds { low: 0.0, high: 1e9 }
 const max_label_size = 40
 
-pub fn parse(line: Str) -> Line {
-  parse_words(split(line)) catch mistake { Line.bad(mistake.reason) }
+pub fn parse(line: Str) -> BenchLine {
+  parse_words(split(line)) catch mistake { BenchLine.bad(mistake.reason) }
 }
 
 // The words before any comment. Between quotes, a space or a `#` is part of its word.
@@ -44,7 +44,7 @@ fn split(line: Str) -> List<Str> {
   words
 }
 
-fn parse_words(words: [Str]) -> Line {
+fn parse_words(words: [Str]) -> BenchLine {
   first = words.first() else return :blank
   channel = Channel.all.first_where(each => "{each.number}" == first)
     else fail unexpected(first, "a channel of 101 to 110, 201 to 210 or 301 to 310")
@@ -66,30 +66,30 @@ fn parse_words(words: [Str]) -> Line {
 
 fn parse_source(kind: Str, signal: [Str]) -> Source {
   match kind {
-    "volts" => :voltage(parse_signal(signal, volts_limits), 0.0)
-    "ohms" => :resistor(parse_signal(signal, ohms_limits))
-    "tc" => :probe(:thermocouple, parse_signal(signal, celsius_limits))
-    "rtd" => :probe(:rtd, parse_signal(signal, celsius_limits))
-    "thermistor" => :probe(:thermistor, parse_signal(signal, celsius_limits))
+    "volts" => :voltage(parse_signal(signal, volts_bounds), 0.0)
+    "ohms" => :resistor(parse_signal(signal, ohms_bounds))
+    "tc" => :probe(:thermocouple, parse_signal(signal, celsius_bounds))
+    "rtd" => :probe(:rtd, parse_signal(signal, celsius_bounds))
+    "thermistor" => :probe(:thermistor, parse_signal(signal, celsius_bounds))
     "open" if signal.is_empty() => :open
     "open" => fail Mistake { reason: "an open circuit takes no signal" }
     else => fail unexpected(kind, "volts, ohms, tc, rtd, thermistor or open")
   }
 }
 
-fn parse_signal(words: [Str], limits: Limits) -> Waveform {
+fn parse_signal(words: [Str], bounds: Bounds) -> Waveform {
   match words {
-    ["steady", value] => :steady(number("VALUE", value, limits))
+    ["steady", value] => :steady(number("VALUE", value, bounds))
     ["sine", middle, amplitude, period] => sine(
-      number("MIDDLE", middle, limits),
+      number("MIDDLE", middle, bounds),
       amplitude.to_float() else fail unexpected(amplitude, "a number for AMPLITUDE"),
       seconds("PERIOD", period),
-      limits,
+      bounds,
     )
     ["square", low, high, period] =>
-      square(number("LOW", low, limits), number("HIGH", high, limits), seconds("PERIOD", period))
+      square(number("LOW", low, bounds), number("HIGH", high, bounds), seconds("PERIOD", period))
     ["decay", start, end, tau] =>
-      :decay(number("START", start, limits), number("END", end, limits), seconds("TAU", tau))
+      :decay(number("START", start, bounds), number("END", end, bounds), seconds("TAU", tau))
     else => fail unexpected(
       words.join(" "),
       "steady VALUE, sine MIDDLE AMPLITUDE PERIOD, square LOW HIGH PERIOD or decay START END TAU",
@@ -97,10 +97,10 @@ fn parse_signal(words: [Str], limits: Limits) -> Waveform {
   }
 }
 
-fn sine(middle: F64, amplitude: F64, period: Duration, limits: Limits) -> Waveform {
+fn sine(middle: F64, amplitude: F64, period: Duration, bounds: Bounds) -> Waveform {
   if amplitude <= 0.0 { fail Mistake { reason: "AMPLITUDE has to be above 0" } }
-  if is_sum_above(middle, amplitude, limits.high) or is_sum_above(-middle, amplitude, -limits.low) {
-    fail Mistake { reason: "the whole wave has to stay within {limits.low} to {limits.high}" }
+  if is_sum_above(middle, amplitude, bounds.high) or is_sum_above(-middle, amplitude, -bounds.low) {
+    fail Mistake { reason: "the whole wave has to stay within {bounds.low} to {bounds.high}" }
   }
 
   :sine(middle, amplitude, period)
@@ -124,10 +124,10 @@ fn square(low: F64, high: F64, period: Duration) -> Waveform {
 
 fn set_option(edit wiring: Wiring, option: Str) {
   match option.cut('=') {
-    ("hum", some(text)) => wiring.hum = number("hum", text, hum_limits)
+    ("hum", some(text)) => wiring.hum = number("hum", text, hum_bounds)
     ("source", some(text)) => {
       :voltage(volts, _) = wiring.source else fail Mistake { reason: "source is only for volts" }
-      wiring.source = :voltage(volts, number("source", text, source_limits))
+      wiring.source = :voltage(volts, number("source", text, source_bounds))
     }
     ("label", some(text)) => wiring.label = parse_label(text)
     else => fail unexpected(option, `hum=N, source=N or label="..."`)
@@ -146,13 +146,13 @@ fn parse_label(text: Str) -> Text {
   label
 }
 
-fn number(name: Str, word: Str, limits: Limits) -> F64 {
-  if word.to_float() is some(value) and limits.low <= value <= limits.high { return value }
-  fail unexpected(word, "a number from {limits.low} to {limits.high} for {name}")
+fn number(name: Str, word: Str, bounds: Bounds) -> F64 {
+  if word.to_float() is some(value) and bounds.low <= value <= bounds.high { return value }
+  fail unexpected(word, "a number from {bounds.low} to {bounds.high} for {name}")
 }
 
 fn seconds(name: Str, word: Str) -> Duration {
-  Duration.from_float_seconds(number(name, word, seconds_limits))
+  Duration.from_float_seconds(number(name, word, seconds_bounds))
     else panic("a time within its limits is too long")
 }
 

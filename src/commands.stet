@@ -11,15 +11,17 @@ import ./syntax { Statement, Statements }
 import ./values
 
 // A line that's being run. `statements` is none once the rest of it has been dropped.
-pub type Line { statements: Statements?, has_answered: Bool = false }
+pub type CommandLine { statements: Statements?, has_answered: Bool = false }
 
-pub fn Line.new(text: Str) -> Line { Line { statements: syntax.statements(text) } }
+pub fn CommandLine.new(text: Str) -> CommandLine {
+  CommandLine { statements: syntax.statements(text) }
+}
 
 // Runs the line's next command, and returns the next piece of its answer, since the whole may be
 // very large. A piece may be empty, and there's none after the last. A query that's refused gets no
 // answer, and a command that isn't understood drops the rest of its line. Long work calls `pause`
 // often. It uses no port, so it can reach nobody else's meter.
-pub fn Line.run_next(edit self, edit meter: Meter, pause: fn()) -> Text? uses nothing {
+pub fn CommandLine.run_next(edit self, edit meter: Meter, pause: fn()) -> Text? uses nothing {
   // A refusal is reported.
   claim after run(_, _, _) failed fault { Meter.report(_, fault) called }
 
@@ -52,7 +54,7 @@ spec fn asks_to_open_relays(statement: Statement) -> Bool {
 
 fn run(edit meter: Meter, statement: Statement, pause: fn()) -> Text? {
   claim if not asks_to_drop_readings(statement) { carries_on(meter.scan, old meter.scan) }
-  claim if not asks_to_open_relays(statement) { meter.keeps_held_relay(old meter) }
+  claim if not asks_to_open_relays(statement) { meter.keeps_hand_closed_relay(old meter) }
 
   // A refused command changes nothing, except that a scan goes on while a command waits for it.
   claim if fails and not waits_for_scan(statement) { identical(meter, old meter) }
@@ -80,12 +82,12 @@ fn run(edit meter: Meter, statement: Statement, pause: fn()) -> Text? {
       meter.configure(config => channel_controls.configure(edit config, family, parameters))
     }
     :measure(family) => {
-      held = meter.held
+      hand_closed = meter.hand_closed
       meter.configure(config => {
         channel_controls.configure(edit config, family, parameters)
 
         // A scan that would be refused mustn't leave its settings behind.
-        if config.scans_other_than(held) { fail Fault.settings_conflict }
+        if config.scans_other_than(hand_closed) { fail Fault.settings_conflict }
       })
 
       prove meter.config.arm.source is :immediate and meter.config.trigger.source is :immediate

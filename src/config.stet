@@ -27,8 +27,8 @@ pub fn Config.lacks_edges(self, wired: Bench) -> Bool {
 }
 
 // Whether a scan would need a second relay, beside one that's closed by hand.
-pub fn Config.scans_other_than(self, held: Channel?) -> Bool {
-  held is some(channel) and @scan_list.any(listed => listed != channel)
+pub fn Config.scans_other_than(self, hand_closed: Channel?) -> Bool {
+  hand_closed is some(channel) and @scan_list.any(listed => listed != channel)
 }
 
 pub fn Config.plan(self) -> Plan {

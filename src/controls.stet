@@ -6,7 +6,7 @@ import ./meter { Meter }
 import ./readout
 import ./scan { Count }
 import ./syntax
-import ./triggers { Source }
+import ./triggers { EventSource }
 import ./values
 
 const max_wait = 1h
@@ -40,9 +40,9 @@ fn mask(parameters: [Text], high: Int) -> u16 {
   u16(values.integer(values.only(parameters), 0, high))
 }
 
-fn source(parameters: [Text]) -> Source {
+fn source(parameters: [Text]) -> EventSource {
   text = values.only(parameters)
-  Source.all.first_where(each => values.is_keyword(text, each.keyword))
+  EventSource.all.first_where(each => values.is_keyword(text, each.keyword))
     else fail Fault.illegal_value
 }
 

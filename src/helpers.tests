@@ -18,7 +18,7 @@ pub fn Script.new(bench_text: Str? = none, mains: Mains = 50) -> Script {
 
 // Sends a line, and returns its answer without the newline.
 pub fn Script.ask(edit self, line: Str) -> Text {
-  var answer = "", rest = commands.Line(line)
+  var answer = "", rest = commands.CommandLine(line)
   while rest.run_next(edit @meter, () => { @pauses += 1 }) is some(output) { answer.add(output) }
   answer.trim_suffix("\n")
 }

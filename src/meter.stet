@@ -23,7 +23,7 @@ pub type Meter {
   pub readonly config: Config = Config {},
   pub readonly scan: Scan = Scan(Config {}.plan()),  // The running scan, or else the latest.
   pub readonly relays: Relays = Relays(),
-  pub readonly held: Channel? = none,  // The channel whose relay is closed by hand.
+  pub readonly hand_closed: Channel? = none,  // The channel whose relay is closed by hand.
   converter: Converter,
   run: Run? = none,
   flags_completion: Bool = false,  // Whether an *OPC is waiting for the scan to end.
@@ -71,14 +71,16 @@ pub type Meter {
     if contact.opened_at is some(opened_at) {
       opened_at <= @now
     } else {
-      (@run is not none or @held is not none) and contact.closed_at <= @now + 3ms
+      (@run is not none or @hand_closed is not none) and contact.closed_at <= @now + 3ms
     }
   }
 
   // A relay that's closed by hand really is, and none moves until ROUT:OPEN:ALL or a reset.
-  claim if @held is some(channel) { @is_connected_to(channel, @now) }
-  claim every method except [open_all, reset, running] { @keeps_held_relay(old self) }
-  claim every method except [close_by_hand, running] { old @held is not none or @held is none }
+  claim if @hand_closed is some(channel) { @is_connected_to(channel, @now) }
+  claim every method except [open_all, reset, running] { @keeps_hand_closed_relay(old self) }
+  claim every method except [close_by_hand, running] {
+    old @hand_closed is not none or @hand_closed is none
+  }
 
 pub fn Meter.new(mains: Mains, seed: Int, take wired: Bench) -> Meter {
   Meter { bench: wired, converter: Converter(mains, seed) }
@@ -142,7 +144,7 @@ pub fn Meter.set_elements(edit self, take elements: List<Element>) { @elements =
 
 // Whether a scan would need an edge that can't come, or a second relay closed.
 fn Meter.has_conflict(self) -> Bool {
-  @config.lacks_edges(@bench) or @config.scans_other_than(@held)
+  @config.lacks_edges(@bench) or @config.scans_other_than(@hand_closed)
 }
 
 // Starts a scan, with an empty buffer.
@@ -157,7 +159,7 @@ pub fn Meter.initiate(edit self) {
   if @is_scanning() { fail Fault.init_ignored }
   if @has_conflict() { fail Fault.settings_conflict }
   @scan = Scan(@config.plan())
-  if @held is none { @converter.discharge() }
+  if @hand_closed is none { @converter.discharge() }
   @status.clear_conditions()
   @run = Run { started_at: @now, due: @now }
   @await_event(:arm)
@@ -196,17 +198,22 @@ pub fn Meter.stop(edit self) {
   claim @run is none and keeps_closings(@relays, old @relays, @now)
 
   if @run.take() is some(run) { @status.lower(run.phase.flag()) }
-  if @held is none { @relays.release(@now) }
+  if @hand_closed is none { @relays.release(@now) }
   if replace(edit @flags_completion, false) { @status.raise(:operation_complete) }
 }
 
 // Runs ahead to when the relay has closed. The caller has to let real time catch up with `now`.
 pub fn Meter.close_by_hand(edit self, channels: [Channel]) {
   claim succeeds
-    == (old @run is none and channels.size == 1 and (old @held is none or old @held == channels[0]))
-  claim if fails or old @held is not none { identical(self, old self) }
-  claim if succeeds { @held == channels[0] and @differs_only_in_relays(old self) }
-  claim if succeeds and old @held is none {
+    == (old @run is none
+      and channels.size == 1
+      and (old @hand_closed is none or old @hand_closed == channels[0]))
+  claim if fails or old @hand_closed is not none { identical(self, old self) }
+  claim if succeeds {
+    @hand_closed == channels[0] and @differs_only_in_relays(old self)
+  }
+
+  claim if succeeds and old @hand_closed is none {
     @now == old @now + 3ms
       and @relays.contacts.last() == Contact { channel: channels[0], closed_at: @now }
   }
@@ -215,11 +222,11 @@ pub fn Meter.close_by_hand(edit self, channels: [Channel]) {
 
   // Two relays are never closed together, and one that's closed by hand has to stay closed.
   [channel] = channels else fail Fault.settings_conflict
-  if @held == channel { return }
-  if @held is not none { fail Fault.settings_conflict }
+  if @hand_closed == channel { return }
+  if @hand_closed is not none { fail Fault.settings_conflict }
 
   @now = @relays.connect(channel, @now)
-  @held = channel
+  @hand_closed = channel
 
   // The input starts from zero, on the channel's present range.
   @converter.discharge()
@@ -230,14 +237,14 @@ pub fn Meter.open_all(edit self) {
   claim fails == (old @run is not none)
   claim if fails { identical(self, old self) }
   claim if succeeds {
-    @held is none and @now == old @now and @differs_only_in_relays(old self)
+    @hand_closed is none and @now == old @now and @differs_only_in_relays(old self)
   }
 
   claim keeps_closings(@relays, old @relays, @now)
-  claim if succeeds and old @held is not none { @relays.contacts.last()?.opened_at == @now }
+  claim if succeeds and old @hand_closed is not none { @relays.contacts.last()?.opened_at == @now }
 
   if @is_scanning() { fail Fault.settings_conflict }
-  @held = none
+  @hand_closed = none
   @relays.release(@now)
 }
 
@@ -284,7 +291,7 @@ pub fn Meter.preset_status(edit self) { @status.preset() }
 
 // As IEEE 488.2 asks, this leaves the errors, the events and their masks alone.
 pub fn Meter.reset(edit self) {
-  claim @run is none and @held is none and keeps_closings(@relays, old @relays, @now)
+  claim @run is none and @hand_closed is none and keeps_closings(@relays, old @relays, @now)
 
   @flags_completion = false
   @stop()

@@ -23,18 +23,19 @@ spec fn needs_missing_edge(config: Config, wired: Bench) -> Bool {
     }
 }
 
-spec fn needs_second_relay(config: Config, held: Channel?) -> Bool {
-  held is some(channel) and any listed in config.scan_list { listed != channel }
+spec fn needs_second_relay(config: Config, hand_closed: Channel?) -> Bool {
+  hand_closed is some(channel) and any listed in config.scan_list { listed != channel }
 }
 
 // Whether its settings ask for a scan that can't be run.
 spec fn Meter.is_blocked(self) -> Bool {
-  needs_missing_edge(@config, @bench) or needs_second_relay(@config, @held)
+  needs_missing_edge(@config, @bench) or needs_second_relay(@config, @hand_closed)
 }
 
 // If a relay was closed by hand, it still is, and no relay has moved.
-pub spec fn Meter.keeps_held_relay(self, before: Meter) -> Bool {
-  before.held is none or (@held == before.held and @relays.contacts == before.relays.contacts)
+pub spec fn Meter.keeps_hand_closed_relay(self, before: Meter) -> Bool {
+  before.hand_closed is none
+    or (@hand_closed == before.hand_closed and @relays.contacts == before.relays.contacts)
 }
 
 // The settings, the readings and the status are as they were.
@@ -132,11 +133,11 @@ spec fn was_closed_during(relays: Relays, channel: Channel, window: Window) -> B
 
 // Once a scan has ended, however it did, no relay is closed but one that was closed by hand, and
 // none is on its way.
-pub proof fn idle_meter_has_only_held_relay(meter: Meter, time: Duration) {
+pub proof fn idle_meter_has_only_hand_closed_relay(meter: Meter, time: Duration) {
   require not meter.is_scanning() and time >= meter.now
   claim every at, contact in meter.relays.contacts {
-    is_held = meter.held == contact.channel and at == meter.relays.contacts.size - 1
-    contact.is_closed(time) == is_held and contact.closed_at <= meter.now
+    is_hand_closed = meter.hand_closed == contact.channel and at == meter.relays.contacts.size - 1
+    contact.is_closed(time) == is_hand_closed and contact.closed_at <= meter.now
   }
 }
 

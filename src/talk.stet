@@ -69,7 +69,7 @@ pub fn handle_connection(edit connection: listener.Connection, mains: Mains, wir
       continue
     }
 
-    var line = commands.Line(bytes.utf8_lossy())
+    var line = commands.CommandLine(bytes.utf8_lossy())
     while line.run_next(edit meter, () => pacer.give_way(edit connection)) is some(output) {
       if pacer.failure is some(reason) { fail reason }
       pacer.wait_until(edit connection, meter.now)

@@ -11,17 +11,17 @@ pub table Stage | pattern: Str | waiting: Flag        | deadlock: Fault {
   trigger       | "TRIGger"    | :waiting_for_trigger | :trigger_deadlock
 }
 
-pub table Source | keyword: Str {
-  immediate      | "IMMediate"
-  bus            | "BUS"
-  timer          | "TIMer"
-  external       | "EXTernal"
+pub table EventSource | keyword: Str {
+  immediate           | "IMMediate"
+  bus                 | "BUS"
+  timer               | "TIMer"
+  external            | "EXTernal"
 }
 
 pub const usual_interval = 1s
 
 pub data Layer {
-  source: Source = :immediate,
+  source: EventSource = :immediate,
   count: Count = 1,
   interval: Duration = usual_interval,
   delay: Delay = 0s,
