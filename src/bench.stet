@@ -1,7 +1,7 @@
 // What can be wired to the scanner, and what each thing shows the meter.
 import ./channels { Channel }
 import ./probes { Probe }
-import ./waveforms { Summary, Waveform, Window }
+import ./waveforms { Extremes, Waveform, Window }
 
 pub type Source =
   | voltage(volts: Waveform, ohms: F64)
@@ -41,61 +41,43 @@ pub fn Source.wave(self) -> Waveform {
   }
 }
 
-// The same source, if its wave stayed at one value.
-pub fn Source.held_at(self, value: F64) -> Source {
-  match self {
-    :voltage(_, ohms) => :voltage(:steady(value), ohms)
-    :resistor(_) => :resistor(:steady(value))
-    :probe(probe, _) => :probe(probe, :steady(value))
-    :open => :open
-  }
-}
-
-const leakage_ohms = 1e10  // The insulation across an open circuit.
+pub const leakage_ohms = 1e10  // The insulation across an open circuit.
 const thermocouple_ohms = 10.0
 
-pub fn Source.volts(self, window: Window) -> Summary {
+// Its voltage while its wave is at `value`.
+pub fn Source.volts(self, value: F64) -> F64 {
   match self {
-    :voltage(volts, _) => volts.over(window)
-    :probe(:thermocouple, celsius) => probe_signal(:thermocouple, celsius, window)
-    :probe(_, _) | :resistor(_) | :open => Summary.constant(0.0)
+    :voltage(_, _) => value
+    :probe(:thermocouple, _) => Probe.thermocouple.signal(value)
+    :probe(_, _) | :resistor(_) | :open => 0.0
   }
 }
 
-// The source's own resistance, without its leads.
-pub fn Source.ohms(self, window: Window) -> Summary {
+// Its own resistance, without its leads, while its wave is at `value`.
+pub fn Source.ohms(self, value: F64) -> F64 {
   match self {
-    :voltage(_, ohms) => Summary.constant(ohms)
-    :resistor(ohms) => ohms.over(window)
-    :probe(:thermocouple, _) => Summary.constant(thermocouple_ohms)
-    :probe(probe, celsius) => probe_signal(probe, celsius, window)
-    :open => Summary.constant(leakage_ohms)
+    :voltage(_, ohms) => ohms
+    :resistor(_) => value
+    :probe(:thermocouple, _) => thermocouple_ohms
+    :probe(probe, _) => probe.signal(value)
+    :open => leakage_ohms
+  }
+}
+
+// The mean of that resistance, which only sizes its hum.
+pub fn Source.mean_ohms(self, window: Window) -> F64 {
+  match self {
+    :voltage(_, ohms) => ohms
+    :resistor(ohms) => ohms.mean(window)
+    :probe(:thermocouple, _) => thermocouple_ohms
+    :probe(probe, celsius) => celsius.mean_through(window, degrees => probe.signal(degrees))
+    :open => leakage_ohms
   }
 }
 
 // Whether it's this kind of probe, and gets too hot or too cold for it.
 pub fn Source.leaves_span(self, probe: Probe, window: Window) -> Bool {
   :probe(own, celsius) = self else return false
-  Summary { low, high, .. } = celsius.over(window)
+  Extremes { low, high } = celsius.extremes(window)
   own == probe and (low < probe.coldest or high > probe.hottest)
-}
-
-fn probe_signal(probe: Probe, celsius: Waveform, window: Window) -> Summary {
-  claim if celsius is :steady(degrees) {
-    identical(result, Summary.constant(probe.signal(degrees)))
-  }
-
-  if celsius is :steady(degrees) { return Summary.constant(probe.signal(degrees)) }
-  summary = celsius.over(window)
-  cold = probe.signal(summary.low)
-  hot = probe.signal(summary.high)
-
-  // A thermocouple's curve is a straight line.
-  mean = if probe is :thermocouple {
-    probe.signal(summary.mean)
-  } else {
-    celsius.mean_through(window, degrees => probe.signal(degrees))
-  }
-
-  Summary { mean, low: min(cold, hot), high: max(cold, hot) }
 }

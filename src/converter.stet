@@ -4,53 +4,22 @@ import ./bench { Source, Wiring }
 import ./ranging { Level, Range }
 import ./settling { Drive, Response }
 import ./setup { Delay, Function, Mains, Setup }
-import ./waveforms { Summary, Window }
+import ./signals
+import ./waveforms { Extremes, Window }
 
 const amplifier_lag = 200e-6  // Its time constant, in seconds.
 const wiring_farads = 1e-9
 const assumed_source_ohms = 10e3
-const lead_ohms = 0.8
-const test_volts = 1.0  // What the meter puts across a resistance, for the hum to compete with.
-const open_check_amps = 1e-8  // It drives a broken thermocouple off the scale.
 const noise_at_one_cycle = 3e-6  // A standard deviation, as a share of full scale.
 const counts_at_full_scale = 1e7
 
 pub type Value = number(F64) | overload
 
-// What a channel puts on the meter's input during a window, in volts or ohms.
-fn signal(wiring: Wiring, function: Function, window: Window) -> Summary {
-  source = wiring.source
-  if function.ladder() is :ohms and source is :voltage(_, _) {
-    return Source.open.ohms(window)  // A live source overpowers the test current.
-  }
-
-  match function {
-    :voltage => source.volts(window)
-    :temperature(:thermocouple) => {
-      // No source varies in both.
-      (volts, ohms) = (source.volts(window), source.ohms(window))
-      Summary {
-        mean: volts.mean + open_check_amps * ohms.mean,
-        low: volts.low + open_check_amps * ohms.low,
-        high: volts.high + open_check_amps * ohms.high,
-      }
-    }
-    :resistance | :temperature(:thermistor) => source.ohms(window).plus(lead_ohms)
-    :four_wire | :temperature(:rtd) => source.ohms(window)
-  }
-}
-
-fn hum_amplitude(wiring: Wiring, function: Function, summary: Summary) -> F64 {
-  if function.ladder() is :ohms { summary.mean * wiring.hum / test_volts } else { wiring.hum }
-}
-
 // The signal's peak with its hum, which decides ranges and overloads. It leaves out the charge from
 // the previous channel, or a hurried scan would send the range up and down on every pass.
 pub fn level(wiring: Wiring, function: Function, window: Window) -> Level {
-  summary = signal(wiring, function, window)
-  ranging.level_of(
-    max(summary.low.abs(), summary.high.abs()) + hum_amplitude(wiring, function, summary)
-  )
+  Extremes { low, high } = signals.extremes(wiring.source, function, window)
+  ranging.level_of(max(low.abs(), high.abs()) + signals.hum_amplitude(wiring, function, window))
 }
 
 // `level` is too long for the prover to look inside unasked.
@@ -64,15 +33,8 @@ pub proof fn constant_source_has_one_level(wiring: Wiring, function: Function) {
       }
     }
   } by {
-    prove identical(wiring.source.volts(one), wiring.source.volts(other))
-    prove identical(wiring.source.ohms(one), wiring.source.ohms(other))
-    prove if signal(wiring, function, one) returns first
-        and signal(wiring, function, other) returns second {
-      identical(first, second)
-    } by {
-      unfold signal
-    }
-
+    prove identical(wiring.source.wave().extremes(one), wiring.source.wave().extremes(other))
+    prove identical(wiring.source.mean_ohms(one), wiring.source.mean_ohms(other))
     unfold level
   }
 }
@@ -123,8 +85,7 @@ pub fn Converter.convert(
   claim if not is_out_of_range and setup.function is not :temperature(_) { result is :number(_) }
 
   range = setup.ranger.range
-  summary = signal(wiring, setup.function, window)
-  input = @average_input(wiring, setup, connected_at, window, summary)
+  input = @average_input(wiring, setup, connected_at, window)
   measured = @digitize(input, range, setup.cycles)
   if ranging.is_overload(range, level(wiring, setup.function, window)) { return :overload }
   :temperature(probe) = setup.function else return :number(measured)
@@ -132,7 +93,7 @@ pub fn Converter.convert(
   // Averaging, leftover charge and the leads mustn't pull a probe that goes beyond its span back to
   // a plausible temperature.
   if wiring.source.leaves_span(probe, window) { return :overload }
-  Summary { low, high, .. } = summary
+  Extremes { low, high } = signals.extremes(wiring.source, setup.function, window)
   if probe.celsius(low) is none or probe.celsius(high) is none { return :overload }
   :number(probe.celsius(measured) else return :overload)
 }
@@ -144,9 +105,8 @@ fn Converter.average_input(
   setup: Setup,
   connected_at: Duration,
   window: Window,
-  summary: Summary,
 ) -> F64 {
-  hum = hum_amplitude(wiring, setup.function, summary)
+  hum = signals.hum_amplitude(wiring, setup.function, window)
     * waveforms.mean_of_sine(window, line_period(@mains))
 
   waiting = @follow(wiring, setup, connected_at, window.start)
@@ -176,7 +136,7 @@ pub fn Converter.follow(
 
   from = max(connected_at, @charged_at)
   response = settling.response(wiring.source.wave(), from, time, limit, value => {
-    drive(wiring.source.held_at(value), setup.function)
+    drive(wiring.source, setup.function, value)
   })
 
   @charge = response.end(@charge.clamp(-limit, limit)).clamp(-clamps, clamps)
@@ -186,13 +146,8 @@ pub fn Converter.follow(
   response
 }
 
-// It takes a constant source, for which any window will do.
-fn drive(source: Source, function: Function) -> Drive {
-  window = Window { start: 0s, length: 1s }
-  Drive {
-    target: signal(Wiring { source }, function, window).mean,
-    lag: time_constant(source.ohms(window).mean),
-  }
+fn drive(source: Source, function: Function, value: F64) -> Drive {
+  Drive { target: signals.at(source, function, value), lag: time_constant(source.ohms(value)) }
 }
 
 // The line runs 0.02% slow, as a real one may, so whole cycles reject hum well but not perfectly.

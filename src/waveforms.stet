@@ -12,42 +12,51 @@ pub data Window { start: Duration, length: Duration } where length > 0s
 
 pub fn Window.end(self) -> Duration { @start + @length }
 
-// What a quantity did during a window.
-pub data Summary { mean: F64, low: F64, high: F64 }
+// The least and the most that a quantity was during a window.
+pub data Extremes { low: F64, high: F64 }
 
-pub fn Summary.constant(value: F64) -> Summary { Summary { mean: value, low: value, high: value } }
-
-pub fn Summary.plus(self, offset: F64) -> Summary {
-  Summary { mean: @mean + offset, low: @low + offset, high: @high + offset }
+pub fn Extremes.between(one: F64, other: F64) -> Extremes {
+  Extremes { low: min(one, other), high: max(one, other) }
 }
 
-pub fn Waveform.over(self, window: Window) -> Summary {
+pub fn Waveform.extremes(self, window: Window) -> Extremes {
   match self {
-    :steady(value) => Summary.constant(value)
+    :steady(value) => Extremes { low: value, high: value }
     :sine(middle, amplitude, period) => {
       (from, to) = cycles(window, period)
-      ends = [(tau * from).sin(), (tau * to).sin()]
-      Summary {
-        mean: middle + amplitude * mean_of_sine(window, period),
-        low: middle + amplitude * if passes(from, to, 0.75) { -1.0 } else { min(ends[0], ends[1]) },
-        high: middle + amplitude * if passes(from, to, 0.25) { 1.0 } else { max(ends[0], ends[1]) },
+      ends = Extremes.between((tau * from).sin(), (tau * to).sin())
+      Extremes {
+        low: middle + amplitude * if passes(from, to, 0.75) { -1.0 } else { ends.low },
+        high: middle + amplitude * if passes(from, to, 0.25) { 1.0 } else { ends.high },
       }
     }
     :square(low, high, period) => {
       share = share_high(window, period)
-      if share == 1.0 { return Summary.constant(high) }
-      if share == 0.0 { return Summary.constant(low) }
-      Summary { mean: low + (high - low) * share, low, high }
+      Extremes {
+        low: if share == 1.0 { high } else { low },
+        high: if share == 0.0 { low } else { high },
+      }
     }
     :decay(start, end, time_constant) => {
-      gap = (start - end) * (-ratio(window.start, time_constant)).exp()
-      length = ratio(window.length, time_constant)
-      (first, last) = (end + gap, end + gap * (-length).exp())
-      Summary {
-        mean: end + gap * mean_of_decay(length),
-        low: min(first, last),
-        high: max(first, last),
-      }
+      (gap, length) = decay_during(window, start - end, time_constant)
+      Extremes.between(end + gap, end + gap * (-length).exp())
+    }
+  }
+}
+
+// This isn't a reading, which comes from `settling.response`. The meter only takes a wave's mean,
+// here or in `mean_through`, to size a resistance's hum.
+pub fn Waveform.mean(self, window: Window) -> F64 {
+  match self {
+    :steady(value) => value
+    :sine(middle, amplitude, period) => middle + amplitude * mean_of_sine(window, period)
+    :square(low, high, period) => {
+      share = share_high(window, period)
+      if share == 1.0 { high } else { low + (high - low) * share }
+    }
+    :decay(start, end, time_constant) => {
+      (gap, length) = decay_during(window, start - end, time_constant)
+      end + gap * mean_of_decay(length)
     }
   }
 }
@@ -57,6 +66,7 @@ const sine_step = 1.0 / 64.0    // In periods.
 const first_decay_step = 0.002  // In time constants.
 
 // The mean of a curve of the wave, which isn't the curve of its mean unless it's a straight line.
+// It's worked out with care because hum counts toward a peak, and so can decide an overload.
 pub fn Waveform.mean_through(self, window: Window, curve: fn(F64) -> F64) -> F64 {
   match self {
     :steady(value) => curve(value)
@@ -67,8 +77,7 @@ pub fn Waveform.mean_through(self, window: Window, curve: fn(F64) -> F64) -> F64
       curve(low) * (1.0 - share) + curve(high) * share
     }
     :decay(start, end, time_constant) => {
-      gap = (start - end) * (-ratio(window.start, time_constant)).exp()
-      length = ratio(window.length, time_constant)
+      (gap, length) = decay_during(window, start - end, time_constant)
       decay_area(length, at => curve(end + gap * (-at).exp())) / length
     }
   }
@@ -126,6 +135,11 @@ pub fn mean_of_sine(window: Window, period: Duration) -> F64 {
 pub fn mean_of_decay(length: F64) -> F64 { -(-length).expm1() / length }
 
 fn ratio(time: Duration, unit: Duration) -> F64 { time.float_seconds() / unit.float_seconds() }
+
+// What's left of a decay's `whole` gap as the window starts, and its length in time constants.
+fn decay_during(window: Window, whole: F64, time_constant: Duration) -> (F64, F64) {
+  (whole * (-ratio(window.start, time_constant)).exp(), ratio(window.length, time_constant))
+}
 
 // The window's ends, in periods since the start of the period that it begins in.
 fn cycles(window: Window, period: Duration) -> (F64, F64) {

@@ -1,7 +1,11 @@
 import ./helpers { Script }
 
 // Compares the formulas with the wave's value at every millisecond.
-test "a summary agrees with sampling the wave" (start_ms: u16, extra_ms: u8, is_square: Bool) {
+test "the mean and the extremes agree with sampling the wave" (
+  start_ms: u16,
+  extra_ms: u8,
+  is_square: Bool,
+) {
   length_ms = 10 * Int(extra_ms) + 1
   samples = List.filled_by(length_ms, i => {
     phase = (F64((Int(start_ms) + i) % 1000) + 0.5) / 1000.0
@@ -9,18 +13,22 @@ test "a summary agrees with sampling the wave" (start_ms: u16, extra_ms: u8, is_
   })
 
   wave: Waveform = if is_square { :square(2.0, 4.0, 1s) } else { :sine(3.0, 1.0, 1s) }
-  summary = wave.over(Window { start: 1ms * Int(start_ms), length: 1ms * length_ms })
-  expect summary.mean.is_near(samples.sum() / F64(length_ms), 1e-5)
-  expect summary.low.is_near(samples.min() else panic("no samples"), 0.004)
-  expect summary.high.is_near(samples.max() else panic("no samples"), 0.004)
+  window = Window { start: 1ms * Int(start_ms), length: 1ms * length_ms }
+  expect wave.mean(window).is_near(samples.sum() / F64(length_ms), 1e-5)
+  expect wave.extremes(window).low.is_near(samples.min() else panic("no samples"), 0.004)
+  expect wave.extremes(window).high.is_near(samples.max() else panic("no samples"), 0.004)
+}
+
+fn Waveform.stays_at(self, value: F64, window: Window) -> Bool {
+  @mean(window) == value and @extremes(window) == Extremes { low: value, high: value }
 }
 
 test "a window that ends on a square wave's edge doesn't cross it" {
   wave = Waveform.square(0.0, 8.0, 2s)
   for ms in 1..1000 {
     length = 1ms * ms
-    expect wave.over(Window { start: 1s - length, length }) == Summary.constant(8.0)
-    expect wave.over(Window { start: 2s - length, length }) == Summary.constant(0.0)
+    expect wave.stays_at(8.0, Window { start: 1s - length, length })
+    expect wave.stays_at(0.0, Window { start: 2s - length, length })
   }
 }
 
@@ -30,14 +38,14 @@ test "a square wave's edges are exact, whatever its period" {
     wave = Waveform.square(0.0, 8.0, half * 2)
     for micros in 1..1000 {
       length = 1us * micros
-      expect wave.over(Window { start: half - length, length }) == Summary.constant(8.0)
-      expect wave.over(Window { start: half * 2 - length, length }) == Summary.constant(0.0)
+      expect wave.stays_at(8.0, Window { start: half - length, length })
+      expect wave.stays_at(0.0, Window { start: half * 2 - length, length })
     }
   }
 
   // An odd period's falling edge is halfway through a microsecond.
-  expect Waveform.square(0.0, 8.0, 1001us).over(Window { start: 500us, length: 1us })
-    == Summary { mean: 4.0, low: 0.0, high: 8.0 }
+  (odd, window) = (Waveform.square(0.0, 8.0, 1001us), Window { start: 500us, length: 1us })
+  expect odd.mean(window) == 4.0 and odd.extremes(window) == Extremes { low: 0.0, high: 8.0 }
 }
 
 // Such a curve is as steep as a thermistor's at the top of the highest range.
@@ -57,7 +65,7 @@ test "the mean of a curve agrees with sampling, however much of the wave the win
   expect found.is_near(expected, 1e-6)
 }
 
-test "a decay's summary agrees with sampling it, as it rises or falls" (
+test "a decay's mean and extremes agree with sampling it, as it rises or falls" (
   start_ms: u8,
   extra_ms: u8,
 ) {
@@ -68,10 +76,10 @@ test "a decay's summary agrees with sampling it, as it rises or falls" (
   })
 
   window = Window { start: 1ms * Int(start_ms), length: 1ms * (Int(extra_ms) + 1) }
-  summary = Waveform.decay(start, end, 100ms).over(window)
-  expect summary.mean.is_near(samples.sum() / F64(samples.size), 1e-5)
-  expect summary.low.is_near(samples.min() else panic("no samples"), 0.005)
-  expect summary.high.is_near(samples.max() else panic("no samples"), 0.005)
+  wave = Waveform.decay(start, end, 100ms)
+  expect wave.mean(window).is_near(samples.sum() / F64(samples.size), 1e-5)
+  expect wave.extremes(window).low.is_near(samples.min() else panic("no samples"), 0.005)
+  expect wave.extremes(window).high.is_near(samples.max() else panic("no samples"), 0.005)
 }
 
 test "a decay counts from power-on, and a reset doesn't restart it" {
