@@ -3,8 +3,7 @@ import math { tau }
 import random
 import ./drawing { DrawnChannel, pick }
 import ./helpers { Script, overload }
-import ./model { Charge, Taken }
-import ./ranging
+import ./model { ModelCharge, Taken }
 import ./relays { Contact }
 
 const slow_pulses = "110 volts square 0 5 2 source=1e8"
@@ -277,7 +276,7 @@ fn Script.check_charges(
   self,
   channels: [DrawnChannel],
   started_at: Duration,
-  edit charge: Charge,
+  edit charge: ModelCharge,
   edit last_range: F64,
 ) {
   contacts = @meter.relays.contacts
@@ -336,7 +335,7 @@ test "the input follows a channel until its relay opens, and the next starts fro
   _ = script.ask("TRIG:COUN 3;DEL {pick(edit rng, [0, 1, 13, 90])}ms;:READ?")
   expect script.errors() == []
 
-  var charge = Charge { at: 0s }, last_range = 0.0
+  var charge = ModelCharge { at: 0s }, last_range = 0.0
   script.check_charges(channels, 0s, edit charge, edit last_range)
 }
 
@@ -345,7 +344,7 @@ test "an input that's closed by hand follows its signal, whenever it's read" (se
   channel = DrawnChannel(edit rng, 101)
   var script = Script(channel.line)
   _ = script.ask("{channel.settings(edit rng)};:ROUT:CLOS (@101)")
-  var charge = Charge { at: script.meter.now }
+  var charge = ModelCharge { at: script.meter.now }
   var last_range = ranging.span(script.meter.config.setup(:ch101).ranger.range)
   for _ in 0..3 {
     script.sleep(1ms * rng.below(100))

@@ -1,14 +1,12 @@
 // The analog side of the meter, where settling, hum and noise get into a reading.
 import random
-import ./bench { Source, Wiring }
+import ./bench { Wiring }
+import ./charge { Charge }
 import ./ranging { Level, Range }
-import ./settling { Drive, Response }
 import ./setup { Delay, Function, Mains, Setup }
 import ./signals
 import ./waveforms { Extremes, Window }
 
-const amplifier_lag = 200e-6  // Its time constant, in seconds.
-const wiring_farads = 1e-9
 const assumed_source_ohms = 10e3
 const noise_at_one_cycle = 3e-6  // A standard deviation, as a share of full scale.
 const counts_at_full_scale = 1e7
@@ -39,36 +37,26 @@ pub proof fn constant_source_has_one_level(wiring: Wiring, function: Function) {
   }
 }
 
-fn time_constant(source_ohms: F64) -> F64 { amplifier_lag + source_ohms * wiring_farads }
-
 // The automatic delay lets a step die away to under a millionth. The meter can't know a voltage
 // source's resistance, so it assumes a low one.
 pub fn settling_delay(setup: Setup) -> Delay {
   if setup.delay is some(delay) { return delay }
   ohms = if setup.function.ladder() is :ohms {
-    ranging.amount_of(ranging.ceiling(setup.ranger.range))
+    ranging.amount_of(ranging.limit(setup.ranger.range))
   } else {
     assumed_source_ohms
   }
 
-  wait = Duration.from_float_seconds(15.0 * time_constant(ohms)) else panic("a range is too high")
+  wait =
+    Duration.from_float_seconds(15.0 * charge.time_constant(ohms)) else panic("a range is too high")
   wait.round_up(1ms)
 }
 
-pub type Converter {
-  pub readonly mains: Mains,
-  noise: random.Rng,
-  charge: F64 = 0.0,  // What the input held at `charged_at`.
-  clamps: F64 = 0.0,  // The most that its range allowed then.
-  is_charge_in_ohms: Bool = false,
-  charged_at: Duration = 0s,
-}
+pub type Converter { pub readonly mains: Mains, pub charge: Charge = Charge(), noise: random.Rng }
 
 pub fn Converter.new(mains: Mains, seed: Int) -> Converter {
   Converter { mains, noise: random.new(seed) }
 }
-
-pub fn Converter.discharge(edit self) { @charge = 0.0 }
 
 // Takes one reading of a channel whose relay has been closed since `connected_at`.
 pub fn Converter.convert(
@@ -85,8 +73,12 @@ pub fn Converter.convert(
   claim if not is_out_of_range and setup.function is not :temperature(_) { result is :number(_) }
 
   range = setup.ranger.range
-  input = @average_input(wiring, setup, connected_at, window)
-  measured = @digitize(input, range, setup.cycles)
+  input = @charge.average(wiring.source, setup, connected_at, window)
+  hum = signals.hum_amplitude(wiring, setup.function, window)
+    * waveforms.mean_of_sine(window, line_period(@mains))
+
+  // The hum fades in as the charge from the last conversion fades out.
+  measured = @digitize(input.mean + hum * (1.0 - input.leftover_share), range, setup.cycles)
   if ranging.is_overload(range, level(wiring, setup.function, window)) { return :overload }
   :temperature(probe) = setup.function else return :number(measured)
 
@@ -96,58 +88,6 @@ pub fn Converter.convert(
   Extremes { low, high } = signals.extremes(wiring.source, setup.function, window)
   if probe.celsius(low) is none or probe.celsius(high) is none { return :overload }
   :number(probe.celsius(measured) else return :overload)
-}
-
-// The mean of the input over a window, with the hum that reaches it.
-fn Converter.average_input(
-  edit self,
-  wiring: Wiring,
-  setup: Setup,
-  connected_at: Duration,
-  window: Window,
-) -> F64 {
-  hum = signals.hum_amplitude(wiring, setup.function, window)
-    * waveforms.mean_of_sine(window, line_period(@mains))
-
-  waiting = @follow(wiring, setup, connected_at, window.start)
-  charge = @charge
-  converting = @follow(wiring, setup, connected_at, window.end())
-
-  // The hum fades in as the charge from the last conversion fades out.
-  seconds = window.length.float_seconds()
-  converting.area(charge) / seconds + hum * (1.0 - waiting.kept * converting.kept_area / seconds)
-}
-
-// Brings the charge up to `time`, on a channel whose relay has been closed since `connected_at`.
-pub fn Converter.follow(
-  edit self,
-  wiring: Wiring,
-  setup: Setup,
-  connected_at: Duration,
-  time: Duration,
-) -> Response {
-  is_in_ohms = setup.function.ladder() is :ohms
-  if is_in_ohms != @is_charge_in_ohms { (@charge, @clamps) = (0.0, 0.0) }
-
-  // The range may have changed at any time since the charge was last known, and most likely only
-  // just now. So a lower one doesn't drain what a relay that stayed closed held meanwhile.
-  clamps = ranging.amount_of(ranging.ceiling(setup.ranger.range))
-  limit = if connected_at <= @charged_at { max(clamps, @clamps) } else { clamps }
-
-  from = max(connected_at, @charged_at)
-  response = settling.response(wiring.source.wave(), from, time, limit, value => {
-    drive(wiring.source, setup.function, value)
-  })
-
-  @charge = response.end(@charge.clamp(-limit, limit)).clamp(-clamps, clamps)
-  @clamps = clamps
-  @is_charge_in_ohms = is_in_ohms
-  @charged_at = time
-  response
-}
-
-fn drive(source: Source, function: Function, value: F64) -> Drive {
-  Drive { target: signals.at(source, function, value), lag: time_constant(source.ohms(value)) }
 }
 
 // The line runs 0.02% slow, as a real one may, so whole cycles reject hum well but not perfectly.

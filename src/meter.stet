@@ -3,6 +3,7 @@ part sequence, rules, range_rules
 
 import ./bench { Bench, Wiring }
 import ./channels { Channel }
+import ./charge { Charge }
 import ./config { Config }
 import ./converter { Converter }
 import ./faults { Fault }
@@ -159,7 +160,7 @@ pub fn Meter.initiate(edit self) {
   if @is_scanning() { fail Fault.init_ignored }
   if @has_conflict() { fail Fault.settings_conflict }
   @scan = Scan(@config.plan())
-  if @hand_closed is none { @converter.discharge() }
+  if @hand_closed is none { @converter.charge = Charge() }
   @status.clear_conditions()
   @run = Run { started_at: @now, due: @now }
   @await_event(:arm)
@@ -227,10 +228,7 @@ pub fn Meter.close_by_hand(edit self, channels: [Channel]) {
 
   @now = @relays.connect(channel, @now)
   @hand_closed = channel
-
-  // The input starts from zero, on the channel's present range.
-  @converter.discharge()
-  _ = @converter.follow(@bench.wiring(channel), @config.setup(channel), @now, @now)
+  @converter.charge = Charge.empty_on(@config.setup(channel), @now)
 }
 
 pub fn Meter.open_all(edit self) {

@@ -72,10 +72,10 @@ pub fn sampled(wiring: Wiring, input: Input, start: Duration, length: Duration) 
 }
 
 // What the input holds at a moment.
-pub data Charge { amount: F64 = 0.0, at: Duration }
+pub data ModelCharge { amount: F64 = 0.0, at: Duration }
 
 // Moves toward the signal in small steps, and never beyond 120% of the range. Returns its mean.
-pub fn Charge.follow(
+pub fn ModelCharge.follow(
   edit self,
   wiring: Wiring,
   input: Input,
@@ -118,7 +118,7 @@ pub fn read_settled(edit script: Script) -> Taken {
 pub fn input_mean(script: Script, input: Input, taken: Taken, step: Duration) -> F64 {
   contact = script.meter.relays.contacts.last() else panic("no relay has closed")
   wiring = script.meter.bench.wiring(contact.channel)
-  var charge = Charge { at: contact.closed_at }
+  var charge = ModelCharge { at: contact.closed_at }
   _ = charge.follow(wiring, input, taken.range, taken.start, step)
   charge.follow(wiring, input, taken.range, script.meter.now, step)
 }

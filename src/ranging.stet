@@ -28,13 +28,13 @@ claim every range: Range {
 }
 
 // The highest level that a range can read.
-pub fn ceiling(range: Range) -> Level { full_scale(range) / 5 * 6 }
+pub fn limit(range: Range) -> Level { full_scale(range) / 5 * 6 }
 
 pub fn is_overload(range: Range, level: Level) -> Bool {
   // A range reads up to 120% of its full scale.
   claim result == (100 * level > 120 * full_scale(range))
 
-  level > ceiling(range)
+  level > limit(range)
 }
 
 claim every range: Range { is_overload(range, max_level) }

@@ -103,7 +103,7 @@ fn Meter.switch_channel(edit self) {
       and last.opened_at is none
       and last.channel != @channel() {
     setup = @config.setup(last.channel)
-    _ = @converter.follow(@bench.wiring(last.channel), setup, last.closed_at, @now)
+    @converter.charge.follow(@bench.wiring(last.channel).source, setup, last.closed_at, @now)
   }
 
   closed_at = @relays.connect(@channel(), @now)
