@@ -28,6 +28,8 @@ pub fn Bench.edge_period(self) -> Duration? {
   if @wiring(trigger_channel).source is :voltage(:square(_, _, period), _) { period } else { none }
 }
 
+pub fn Bench.has_edges(self) -> Bool { @edge_period() is not none }
+
 // Whether it stays exactly the same, apart from its hum.
 pub spec fn Source.is_constant(self) -> Bool {
   self is :voltage(:steady(_), _) | :resistor(:steady(_)) | :probe(_, :steady(_)) | :open

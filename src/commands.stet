@@ -7,6 +7,7 @@ import ./headers { Action }
 import ./meter { Meter, carries_on, has_same_settings }
 import ./readout
 import ./scan
+import ./setup { Family }
 import ./syntax { Statement, Statements }
 import ./values
 
@@ -81,19 +82,7 @@ fn run(edit meter: Meter, statement: Statement, pause: fn()) -> Text? {
     :configure(family) => {
       meter.configure(config => channel_controls.configure(edit config, family, parameters))
     }
-    :measure(family) => {
-      hand_closed = meter.hand_closed
-      meter.configure(config => {
-        channel_controls.configure(edit config, family, parameters)
-
-        // A scan that would be refused mustn't leave its settings behind.
-        if config.scans_other_than(hand_closed) { fail Fault.settings_conflict }
-      })
-
-      prove meter.config.arm.source is :immediate and meter.config.trigger.source is :immediate
-      meter.run_scan(pause)
-      return readout.text(meter.scan.buffer, [:reading], pause)
-    }
+    :measure(family) => return measure(edit meter, family, parameters, pause)
     :labels => return channel_controls.labels(meter, parameters)
     :close_relay => meter.close_by_hand(channel_lists.parse(values.only(parameters)))
     :remove_readings => return remove_readings(edit meter, parameters, pause)
@@ -139,6 +128,21 @@ fn act(edit meter: Meter, action: Action, pause: fn()) -> Text? {
   }
 
   none
+}
+
+fn measure(edit meter: Meter, family: Family, parameters: [Text], pause: fn()) -> Text {
+  claim if fails { identical(meter, old meter) }
+
+  (has_edges, hand_closed) = (meter.bench.has_edges(), meter.hand_closed)
+  meter.configure(config => {
+    channel_controls.configure(edit config, family, parameters)
+
+    // A scan that would be refused mustn't leave its settings behind.
+    config.check_scan(has_edges, hand_closed, is_awaited: true)
+  })
+
+  meter.run_scan(pause)
+  readout.text(meter.scan.buffer, [:reading], pause)
 }
 
 fn fetch(edit meter: Meter, pause: fn()) -> Text {

@@ -1,6 +1,6 @@
 // The settings that a scan runs under, as they are after a reset.
-import ./bench { Bench }
 import ./channels { Channel }
+import ./faults { Fault }
 import ./scan { Count, Plan, ScanList }
 import ./setup { Setup }
 import ./triggers { Layer, Stage }
@@ -22,13 +22,16 @@ pub fn Config.layer(self, stage: Stage) -> edit Layer {
   }
 }
 
-pub fn Config.lacks_edges(self, wired: Bench) -> Bool {
-  @arm.lacks_edges(wired) or @trigger.lacks_edges(wired)
-}
+// Refuses settings whose scan can't be run. `is_awaited` says that the script will wait for it, as
+// with READ?, and so can't send *TRG. The order of these checks decides which error comes first.
+pub fn Config.check_scan(self, has_edges: Bool, hand_closed: Channel?, is_awaited: Bool) {
+  lacks_edges = not has_edges and (@arm.source is :external or @trigger.source is :external)
+  needs_second_relay = hand_closed is some(channel) and @scan_list.any(listed => listed != channel)
+  if lacks_edges or needs_second_relay { fail Fault.settings_conflict }
 
-// Whether a scan would need a second relay, beside one that's closed by hand.
-pub fn Config.scans_other_than(self, hand_closed: Channel?) -> Bool {
-  hand_closed is some(channel) and @scan_list.any(listed => listed != channel)
+  for stage in Stage.all {
+    if is_awaited and @layer(stage).source is :bus { fail stage.deadlock }
+  }
 }
 
 pub fn Config.plan(self) -> Plan {

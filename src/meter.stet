@@ -48,7 +48,7 @@ pub type Meter {
   claim if @run is not none { not @is_blocked() }
 
   // Only a new scan, a reset or a removal takes anything from the buffer.
-  claim every method except [initiate, run_scan, reset, remove_readings, running] {
+  claim every method except [initiate, run_scan, start_scan, reset, remove_readings, running] {
     carries_on(@scan, old @scan)
   }
 
@@ -143,12 +143,7 @@ pub fn Meter.configure(edit self, change: pure fn(edit Config) fails Fault) {
 
 pub fn Meter.set_elements(edit self, take elements: List<Element>) { @elements = elements }
 
-// Whether a scan would need an edge that can't come, or a second relay closed.
-fn Meter.has_conflict(self) -> Bool {
-  @config.lacks_edges(@bench) or @config.scans_other_than(@hand_closed)
-}
-
-// Starts a scan, with an empty buffer.
+// Starts a scan, and leaves it to run as time passes.
 pub fn Meter.initiate(edit self) {
   claim fails == (old @run is not none or (old self).is_blocked())
   claim if fails { identical(self, old self) }
@@ -157,14 +152,7 @@ pub fn Meter.initiate(edit self) {
     @scan.buffer.size > 0 or (@run is not none and @scan.next is not none)
   }
 
-  if @is_scanning() { fail Fault.init_ignored }
-  if @has_conflict() { fail Fault.settings_conflict }
-  @scan = Scan(@config.plan())
-  if @hand_closed is none { @converter.charge = Charge() }
-  @status.clear_conditions()
-  @run = Run { started_at: @now, due: @now }
-  @await_event(:arm)
-  @advance(@now, () => {})
+  @start_scan(is_awaited: false)
 }
 
 // Runs a whole scan, or doesn't start one if it has a conflict or would need *TRG.
@@ -178,19 +166,34 @@ pub fn Meter.run_scan(edit self, pause: fn()) {
 
   claim if succeeds { @run is none and @scan.buffer.size > 0 }
 
-  if @has_conflict() { fail Fault.settings_conflict }
-  for stage in Stage.all {
-    if @config.layer(stage).source is :bus { fail stage.deadlock }
-  }
-
-  @initiate()
+  @start_scan(is_awaited: true)
   @finish(pause)
+}
+
+// Starts a scan, with an empty buffer.
+fn Meter.start_scan(edit self, is_awaited: Bool) {
+  // The settings come first, so READ? during a scan on BUS is a deadlock, and not "Init ignored".
+  @config.check_scan(@bench.has_edges(), @hand_closed, is_awaited)
+  if @is_scanning() { fail Fault.init_ignored }
+
+  @scan = Scan(@config.plan())
+  if @hand_closed is none { @converter.charge = Charge() }
+  @status.clear_conditions()
+  @run = Run { started_at: @now, due: @now }
+  @await_event(:arm)
+  @take_steps_due_now()
 }
 
 pub fn Meter.bus_trigger(edit self) {
   run = @run else fail Fault.trigger_ignored
   if run.due is not none { fail Fault.trigger_ignored }
   @step()
+  @take_steps_due_now()
+}
+
+// This needs no pause. A conversion takes time, so only the few steps up to the next one can be
+// due.
+fn Meter.take_steps_due_now(edit self) {
   @advance(@now, () => {})
 }
 

@@ -30,7 +30,7 @@ pub data Layer {
 // When a layer that starts to wait at `now` gets its event, or none if only *TRG can give it one.
 // `previous` is its last event, unless this will be the first of its count.
 pub fn Layer.next_event(self, now: Duration, previous: Duration?, wired: Bench) -> Duration? {
-  proved require not @lacks_edges(wired)
+  proved require @source is not :external or wired.has_edges()
 
   match @source {
     :immediate => now
@@ -41,11 +41,6 @@ pub fn Layer.next_event(self, now: Duration, previous: Duration?, wired: Bench) 
       now.round_down(period) + period
     }
   }
-}
-
-// Whether it would wait forever for an external trigger.
-pub fn Layer.lacks_edges(self, wired: Bench) -> Bool {
-  @source is :external and wired.edge_period() is none
 }
 
 // Whether the timer ran out while the meter was still busy. Its event is then late, but not lost.
