@@ -16,8 +16,14 @@ pub type Value = number(F64) | overload
 // The signal's peak with its hum, which decides ranges and overloads. It leaves out the charge from
 // the previous channel, or a hurried scan would send the range up and down on every pass.
 pub fn level(wiring: Wiring, function: Function, window: Window) -> Level {
-  Extremes { low, high } = signals.extremes(wiring.source, function, window)
-  ranging.level_of(max(low.abs(), high.abs()) + signals.hum_amplitude(wiring, function, window))
+  peak(
+    signals.extremes(wiring.source, function, window),
+    signals.hum_amplitude(wiring, function, window),
+  )
+}
+
+fn peak(extremes: Extremes, hum_amplitude: F64) -> Level {
+  ranging.level_of(max(extremes.low.abs(), extremes.high.abs()) + hum_amplitude)
 }
 
 // `level` is too long for the prover to look inside unasked.
@@ -73,20 +79,23 @@ pub fn Converter.convert(
   claim if not is_out_of_range and setup.function is not :temperature(_) { result is :number(_) }
 
   range = setup.ranger.range
+  extremes = signals.extremes(wiring.source, setup.function, window)
+  hum_amplitude = signals.hum_amplitude(wiring, setup.function, window)
   input = @charge.average(wiring.source, setup, connected_at, window)
-  hum = signals.hum_amplitude(wiring, setup.function, window)
-    * waveforms.mean_of_sine(window, line_period(@mains))
+  hum = hum_amplitude * waveforms.mean_of_sine(window, line_period(@mains))
 
   // The hum fades in as the charge from the last conversion fades out.
   measured = @digitize(input.mean + hum * (1.0 - input.leftover_share), range, setup.cycles)
-  if ranging.is_overload(range, level(wiring, setup.function, window)) { return :overload }
+  if ranging.is_overload(range, peak(extremes, hum_amplitude)) { return :overload }
   :temperature(probe) = setup.function else return :number(measured)
 
   // Averaging, leftover charge and the leads mustn't pull a probe that goes beyond its span back to
   // a plausible temperature.
   if wiring.source.leaves_span(probe, window) { return :overload }
-  Extremes { low, high } = signals.extremes(wiring.source, setup.function, window)
-  if probe.celsius(low) is none or probe.celsius(high) is none { return :overload }
+  if probe.celsius(extremes.low) is none or probe.celsius(extremes.high) is none {
+    return :overload
+  }
+
   :number(probe.celsius(measured) else return :overload)
 }
 

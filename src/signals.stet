@@ -26,7 +26,8 @@ fn measured_ohms(source: Source, function: Function, own_ohms: F64) -> F64 {
 // A signal only rises, or only falls, as its wave rises. So it has its extremes when the wave does.
 pub fn extremes(source: Source, function: Function, window: Window) -> Extremes {
   Extremes { low, high } = source.wave().extremes(window)
-  Extremes.between(at(source, function, low), at(source, function, high))
+  at_low = at(source, function, low)
+  Extremes.between(at_low, if low == high { at_low } else { at(source, function, high) })
 }
 
 // A resistance's hum is a share of its mean over the window.
