@@ -12,7 +12,8 @@ import ./meter { Meter }
 import ./our_bench
 import ./scan { Scan }
 import ./setup { Mains }
-import ./talk { Turns }
+import ./talk
+import ./turns { Turns }
 
 // So the claims on `store_reading` cover every reading.
 claim never uses Scan.record except [Meter.store_reading]
