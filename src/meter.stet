@@ -7,7 +7,7 @@ import ./charge { Charge }
 import ./config { Config }
 import ./converter { Converter }
 import ./faults { Fault }
-import ./ranging { Range }
+import ./ranging { Range, highest_range, lowest_range }
 import ./readout { Element }
 import ./relays { Contact, Relays, keeps_closings }
 import ./scan { Measurement, Place, Plan, Reading, Scan }

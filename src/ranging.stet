@@ -1,7 +1,10 @@
 // Ranges, overloads and the hunt for a range.
 
 // A range's power of ten, from 100 mV to 100 megohms.
-pub type Range = Int where -1 <= it <= 8
+pub type Range = Int where lowest_range <= it <= highest_range
+
+pub const lowest_range = -1
+pub const highest_range = 8
 
 // The size of a signal at its peak, in millionths of a volt or of an ohm.
 pub type Level = Int where 0 <= it <= max_level
@@ -107,6 +110,9 @@ pub fn Ranger.next_range(self, level: Level, has_risen: Bool) -> Range {
 
 // The range moves one step at a time, so to flip back and forth it would have to cross some border
 // both ways. That can't happen between two levels that are within 20% of each other.
+//
+// `steady_channel_never_turns_back` needs a signal that's steady for all time. This only needs two
+// levels, so it also covers one that's steady for a while, such as a decay that has died away.
 pub proof fn steady_signal_never_flips(
   below: Ranger,
   above: Ranger,

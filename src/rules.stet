@@ -154,17 +154,29 @@ spec fn Meter.steps_left(self) -> Int {
     0
   }
 
-  until_stored = match run.phase {
-    :converting(_) => 1
-    :settling(_) => 2
-    :ranging(has_risen) => if has_risen { 11 - range } else { 14 + range }
-    :switching => 23
-    :delaying(:trigger) => 24
-    :waiting(:trigger) => 25
-    :delaying(:arm) => 26
-    :waiting(:arm) => 27
-    :storing => 28
-  }
+  steps_per_reading = steps_until_stored(:storing, range)
+  steps_per_reading * (scan.buffer_size - @scan.buffer.size) + steps_until_stored(run.phase, range)
+}
 
-  28 * (scan.buffer_size - @scan.buffer.size) + until_stored
+// The most steps from a phase until the next reading is stored. Each phase takes one more than the
+// slowest that can follow it. The longest hunt falls from the highest range to the lowest, and then
+// rises all the way back, after which it can't fall again.
+spec fn steps_until_stored(phase: Phase, range: Range) -> Int {
+  converting = 1
+  settling = converting + 1
+  rising_at_top = settling + 1
+  falling_at_bottom = rising_at_top + (highest_range - lowest_range) + 1
+  switching = falling_at_bottom + (highest_range - lowest_range) + 1
+  match phase {
+    :converting(_) => converting
+    :settling(_) => settling
+    :ranging(has_risen: true) => rising_at_top + (highest_range - range)
+    :ranging(has_risen: false) => falling_at_bottom + (range - lowest_range)
+    :switching => switching
+    :delaying(:trigger) => switching + 1
+    :waiting(:trigger) => switching + 2
+    :delaying(:arm) => switching + 3
+    :waiting(:arm) => switching + 4
+    :storing => switching + 5
+  }
 }

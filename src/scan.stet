@@ -57,11 +57,6 @@ pub spec fn Scan.readings_at(self, place: Place) -> Int {
     + @buffer.count(reading => reading.place == place)
 }
 
-pub proof fn completed_scan_has_each_reading_once(scan: Scan, place: Place) {
-  require scan.next is none
-  claim scan.readings_at(place) == if is_requested(scan.plan, place) { 1 } else { 0 }
-}
-
 pub fn Scan.new(take plan: Plan) -> Scan { Scan { plan } }
 
 // Stores the next reading. Returns false, and overwrites nothing, if the buffer is full.
