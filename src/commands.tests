@@ -56,6 +56,13 @@ test "a fetch waits for the scan, and gives each reading's value, time and chann
   expect script.ask("ROUT:SCAN?;:SAMP:COUN?") == "(@102,101);2"
 }
 
+test "README.md's first scan gives what it shows" {
+  var script = Script()
+  fields = script.numbers("CONF:VOLT 10,(@101,102);:READ?")
+  expect fields.map(field => field.round_to(3)) == [1.562, 0.007, 101.0, 10.0, 0.034, 102.0]
+  expect script.errors() == []
+}
+
 test "a reset stops the scan, and restores the settings and an empty buffer" {
   var script = Script()
   _ = script.ask("SAMP:COUN 50;:INIT")
