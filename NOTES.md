@@ -34,9 +34,9 @@ Lines and waits:
 
 Errors:
 
-- An error in a command's parameters comes ahead of -221. The -221 for a scan that needs a second
-  relay or a missing edge comes ahead of a deadlock. A wait that's refused as a deadlock first lets
-  the scan run until it needs `*TRG`.
+- An error in a command's parameters comes ahead of the -221 for a running scan or a second relay. The
+  -221 for a second relay or a missing edge comes ahead of a deadlock, and a deadlock ahead of -213.
+- A wait that's refused as a deadlock first lets the scan run until it needs `*TRG`.
 - When the error queue is full, its last entry becomes -350.
 
 Settings:
