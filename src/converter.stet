@@ -37,8 +37,6 @@ pub proof fn constant_source_has_one_level(wiring: Wiring, function: Function) {
       }
     }
   } by {
-    prove identical(wiring.source.wave().extremes(one), wiring.source.wave().extremes(other))
-    prove identical(wiring.source.mean_ohms(one), wiring.source.mean_ohms(other))
     unfold level
   }
 }

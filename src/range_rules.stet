@@ -61,6 +61,7 @@ pub proof fn constant_source_is_steady(wiring: Wiring, function: Function) {
   require wiring.source.is_constant()
   claim is_steady(wiring, function)
 
+  // Its peaks are all the same, and so within 20% of each other.
   converter.constant_source_has_one_level(wiring, function)
 }
 
